@@ -1,0 +1,118 @@
+// The invented panel's datasheet: its lines, its states, and the order and delays of its steps.
+
+// The four lines, in power-up order.
+pub data Lines {
+  logic: Bool = false,
+  analog: Bool = false,
+  is_reset_released: Bool = false,
+  backlight: Bool = false,
+}
+
+// The states that the panel may be left in. `height` is how many of the lines are up.
+pub table State | height: Int {
+  off           | 0
+  standby       | 3
+  on            | 4
+}
+
+// A change to one line. `delay` is the least time that has to pass after the change before it.
+pub table Step  | delay: Duration | label: Str {
+  logic_on      | 500ms           | "logic rail on"
+  analog_on     | 10ms            | "analog rail on"
+  reset_release | 20ms            | "reset released"
+  backlight_on  | 120ms           | "backlight on"
+  backlight_off | 5ms             | "backlight off"
+  reset_assert  | 50ms            | "reset asserted"
+  analog_off    | 100ms           | "analog rail off"
+  logic_off     | 30ms            | "logic rail off"
+}
+
+pub table State.lines(self) -> Lines {
+  :off     => Lines {}
+  :standby => Lines { logic: true, analog: true, is_reset_released: true }
+  :on      => Lines { logic: true, analog: true, is_reset_released: true, backlight: true }
+}
+
+// Returns none while the panel is between two states.
+pub fn Lines.state(self) -> State? {
+  claim every state: State { (result == state) == (self == state.lines()) }
+
+  State.all.first_where(state => state.lines() == self)
+}
+
+pub fn Lines.after(self, step: Step) -> Lines {
+  match step {
+    :logic_on => Lines { ..self, logic: true }
+    :analog_on => Lines { ..self, analog: true }
+    :reset_release => Lines { ..self, is_reset_released: true }
+    :backlight_on => Lines { ..self, backlight: true }
+    :backlight_off => Lines { ..self, backlight: false }
+    :reset_assert => Lines { ..self, is_reset_released: false }
+    :analog_off => Lines { ..self, analog: false }
+    :logic_off => Lines { ..self, logic: false }
+  }
+}
+
+// No line is up without all of those that come before it.
+pub spec fn is_in_order(lines: Lines) -> Bool {
+  (lines.logic or not lines.analog)
+    and (lines.analog or not lines.is_reset_released)
+    and (lines.is_reset_released or not lines.backlight)
+}
+
+fn Lines.height(self) -> Int {
+  [@logic, @analog, @is_reset_released, @backlight].count(is_up => is_up)
+}
+
+// Raises the first line that's down.
+fn Lines.step_up(self) -> Step? {
+  if not @logic { return :logic_on }
+  if not @analog { return :analog_on }
+  if not @is_reset_released { return :reset_release }
+  if not @backlight { return :backlight_on }
+  none
+}
+
+// Lowers the last line that's up.
+fn Lines.step_down(self) -> Step? {
+  if @backlight { return :backlight_off }
+  if @is_reset_released { return :reset_assert }
+  if @analog { return :analog_off }
+  if @logic { return :logic_off }
+  none
+}
+
+pub fn Lines.permits(self, step: Step) -> Bool {
+  // The steps that are permitted are just those that change a line and keep the lines in order.
+  claim if is_in_order(self) {
+    result == (@after(step) != self and is_in_order(@after(step)))
+  }
+
+  @step_up() == step or @step_down() == step
+}
+
+// Returns none once the panel is in that state.
+pub fn Lines.next_step(self, goal: State) -> Step? {
+  claim if is_in_order(self) { (result is none) == (self == goal.lines()) }
+  claim if result is some(step) { @permits(step) }
+
+  // Each step gets closer.
+  claim if result is some(step) {
+    (@after(step).height() - goal.height).abs() < (@height() - goal.height).abs()
+  }
+
+  if @height() < goal.height { return @step_up() }
+  if @height() > goal.height { return @step_down() }
+  none
+}
+
+// Lists the steps that lead from these lines to the goal.
+pub fn plan(start: Lines, goal: State) -> List<Step> {
+  var lines = start, steps = List<Step>()
+  while lines.next_step(goal) is some(step) {
+    steps.push(step)
+    lines = lines.after(step)
+  }
+
+  steps
+}
