@@ -1,0 +1,130 @@
+// The record of what was done to the panel. It can only hold what the panel's rules permit.
+
+import ./panel { Lines, Step, is_in_order }
+
+pub type Event = done(Step) | failed(Step) | forced_off
+
+// `at` counts from the start of the session, and `lines` is how the event left the panel.
+pub data Entry { at: Duration, event: Event, lines: Lines }
+
+// Why an event can't come next.
+pub table Refusal | message: Str {
+  out_of_order    | "the step is out of order"
+  too_soon        | "it comes too soon"
+  nothing_failed  | "power is forced off, but no step has just failed"
+}
+
+// Nobody knows how long the panel was off before the session, so it counts as having just gone off.
+const start = Entry { at: 0s, event: :done(:logic_off), lines: Lines {} }
+
+// A failed step counts as a change, since its line may have glitched.
+fn Entry.refuses(self, at: Duration, event: Event) -> Refusal? {
+  match event {
+    :done(step) | :failed(step) => {
+      if not @lines.permits(step) { return :out_of_order }
+      if at - @at < step.delay { return :too_soon }
+    }
+    :forced_off => {
+      if @event is not :failed(_) { return :nothing_failed }
+      if at < @at { return :too_soon }
+    }
+  }
+
+  none
+}
+
+fn lines_after(lines: Lines, event: Event) -> Lines {
+  match event {
+    :done(step) => lines.after(step)
+    :failed(_) => lines
+    :forced_off => Lines {}
+  }
+}
+
+spec fn entry_before(entries: [Entry], index: Int) -> Entry {
+  if 0 < index <= entries.size { entries[index - 1] } else { start }
+}
+
+spec fn may_follow(previous: Entry, entry: Entry) -> Bool {
+  match entry.event {
+    :done(step) => previous.lines.permits(step)
+      and entry.at - previous.at >= step.delay
+      and entry.lines == previous.lines.after(step)
+    :failed(step) => previous.lines.permits(step)
+      and entry.at - previous.at >= step.delay
+      and entry.lines == previous.lines
+    :forced_off => previous.event is :failed(_)
+      and entry.at >= previous.at
+      and entry.lines == Lines {}
+  }
+}
+
+pub type Timeline { pub readonly entries: List<Entry> = [] }
+  // Each step comes in its turn, and no sooner than its delay.
+  claim every i, entry in @entries { may_follow(entry_before(@entries, i), entry) }
+  claim every entry in @entries { is_in_order(entry.lines) }
+  claim every entry in @entries { 0s <= entry.at <= entry_before(@entries, @entries.size).at }
+
+  // The backlight is never on unless both rails are up and reset is released,
+  claim every entry in @entries {
+    if entry.lines.backlight {
+      entry.lines.logic and entry.lines.analog and entry.lines.is_reset_released
+    }
+  }
+
+  // nor within 120 ms of any release of reset before it.
+  claim every i, entry in @entries {
+    every j in 0..=i {
+      if entry.lines.backlight and @entries[j].event == :done(:reset_release) {
+        entry.at - @entries[j].at >= 120ms
+      }
+    }
+  }
+
+pub fn Timeline.new() -> Timeline { Timeline {} }
+
+pub fn Timeline.latest(self) -> Entry { @entries.last() else start }
+
+pub fn Timeline.lines(self) -> Lines { @latest().lines }
+
+pub fn Timeline.refuses(self, at: Duration, event: Event) -> Refusal? {
+  @latest().refuses(at, event)
+}
+
+pub fn Timeline.add(edit self, at: Duration, event: Event) {
+  proved require @refuses(at, event) is none
+  claim @entries == old @entries + [Entry { at, event, lines: lines_after(old @lines(), event) }]
+
+  @entries.push(Entry { at, event, lines: lines_after(@lines(), event) })
+}
+
+pub const heading = "   time (ms)     gap (ms)  event"
+
+// Describes one entry, in columns that match the heading.
+pub fn Timeline.row(self, index: Size) -> Text {
+  require index < @entries.size
+
+  entry = @entries[index]
+  what = match entry.event {
+    :done(step) => "{step.label}{state_note(entry.lines)}"
+    :failed(step) => "FAILED: {step.label}"
+    :forced_off => "FORCED power-off, ordered teardown skipped{state_note(entry.lines)}"
+  }
+
+  gap = "+{in_ms(@gap_before(index))}"
+  "{in_ms(entry.at).pad_start(12)} {gap.pad_start(12)}  {what}"
+}
+
+pub fn Timeline.gap_before(self, index: Size) -> Duration {
+  require index < @entries.size
+
+  @entries[index].at - if index == 0 { start.at } else { @entries[index - 1].at }
+}
+
+fn state_note(lines: Lines) -> Text {
+  if lines.state() is some(state) { " [{state.name}]" } else { "" }
+}
+
+fn in_ms(time: Duration) -> Text {
+  "{time.micros() / 1000}.{(time.micros() % 1000).zero_pad(3)}"
+}

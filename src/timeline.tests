@@ -1,0 +1,48 @@
+fn in_standby() -> Timeline {
+  var timeline = Timeline()
+  timeline.add(500ms, :done(:logic_on))
+  timeline.add(510ms, :done(:analog_on))
+  timeline.add(530ms, :done(:reset_release))
+  timeline
+}
+
+test "a step is refused until the last microsecond of its delay has passed" {
+  expect Timeline().refuses(499_999us, :done(:logic_on)) == :too_soon
+  expect in_standby().refuses(649_999us, :done(:backlight_on)) == :too_soon
+  expect in_standby().refuses(650ms, :done(:backlight_on)) is none
+  expect in_standby().refuses(579_999us, :done(:reset_assert)) == :too_soon
+  expect in_standby().refuses(580ms, :done(:reset_assert)) is none
+  expect in_standby().refuses(-1h, :done(:reset_assert)) == :too_soon
+}
+
+test "a step is refused out of its turn, however late it comes" {
+  expect Timeline().refuses(1h, :done(:backlight_on)) == :out_of_order
+  expect in_standby().refuses(1h, :failed(:logic_off)) == :out_of_order
+  expect in_standby().refuses(1h, :done(:reset_release)) == :out_of_order
+}
+
+test "a failed step leaves the lines alone, and starts the delay again" {
+  var timeline = in_standby()
+  timeline.add(650ms, :failed(:backlight_on))
+  expect timeline.lines().state() == :standby
+  expect timeline.refuses(769ms, :done(:backlight_on)) == :too_soon
+}
+
+test "power can only be forced off after a failure, and then at once" {
+  var timeline = in_standby()
+  expect timeline.refuses(1s, :forced_off) == :nothing_failed
+  timeline.add(650ms, :failed(:backlight_on))
+  expect timeline.refuses(649ms, :forced_off) == :too_soon
+  expect timeline.refuses(650ms, :forced_off) is none
+}
+
+test "rows show the time, the gap, the event and any state that it reached" {
+  var timeline = in_standby()
+  timeline.add(650_042us, :failed(:backlight_on))
+  timeline.add(3s, :forced_off)
+  expect timeline.row(0) == "     500.000     +500.000  logic rail on"
+  expect timeline.row(2) == "     530.000      +20.000  reset released [standby]"
+  expect timeline.row(3) == "     650.042     +120.042  FAILED: backlight on"
+  expect timeline.row(4)
+    == "    3000.000    +2349.958  FORCED power-off, ordered teardown skipped [off]"
+}
