@@ -1,13 +1,11 @@
-import ./panel
-import ./timeline { Timeline, heading }
+import ./board { Board, SimulatedBoard }
+import ./sequencer { Sequencer }
+import ./timeline
 
 fn main() {
-  var timeline = Timeline()
-  Console.print(heading)
-  for index, step in panel.plan(timeline.lines(), :on) {
-    at = timeline.latest().at + step.delay
-    if timeline.refuses(at, :done(step)) is some(refusal) { panic("{refusal.message}") }
-    timeline.add(at, :done(step))
-    Console.print(timeline.row(index))
+  with Board = SimulatedBoard([]) {
+    var sequencer = Sequencer()
+    Console.print(timeline.heading)
+    while sequencer.lines().next_step(:on) is some(step) { _ = sequencer.attempt(step) }
   }
 }

@@ -1,0 +1,65 @@
+// Drives the board one step at a time, waits out each delay, and records and prints what happened.
+
+import tasks
+import ./board { Board }
+import ./panel { Lines, Step }
+import ./timeline { Event, Timeline }
+
+pub type Sequencer { started: MonotonicTime, pub readonly timeline: Timeline }
+
+// The panel has to be off.
+pub fn Sequencer.new() -> Sequencer {
+  Sequencer { started: Clock.monotonic(), timeline: Timeline() }
+}
+
+pub fn Sequencer.lines(self) -> Lines { @timeline.lines() }
+
+// Returns the time into the session, once at least `delay` has passed since the latest change.
+fn Sequencer.wait_out(self, delay: Duration) -> Duration {
+  claim result - @timeline.latest().at >= delay
+  claim last Clock.monotonic returned now and result == now - @started
+
+  loop {
+    elapsed = Clock.monotonic() - @started
+    waited = elapsed - @timeline.latest().at
+    if waited >= delay { return elapsed }
+
+    // The delays still have to be kept while the program is being stopped.
+    ending = tasks.uncanceled(forever, () => tasks.sleep(delay - waited))
+    if ending is not :woke { panic("nothing can interrupt an uncanceled sleep") }
+  }
+}
+
+fn Sequencer.record(edit self, at: Duration, event: Event) {
+  proved require @timeline.refuses(at, event) is none
+
+  index = @timeline.entries.size
+  @timeline.add(at, event)
+  Console.print(@timeline.row(index))
+}
+
+// Returns whether the step was done.
+pub fn Sequencer.attempt(edit self, step: Step) -> Bool {
+  proved require @lines().permits(step)
+
+  // The board gets this step alone, and only when the clock says that its delay has passed.
+  claim Board.drive.calls.size == 1
+  claim before Board.drive(driven) {
+    driven == step
+      and last Clock.monotonic returned now
+      and now - old @started - (old @timeline).latest().at >= step.delay
+  }
+
+  // The timeline gains one entry, which says what the board answered.
+  claim result == Board.drive returned :done
+  claim @timeline.entries == old @timeline.entries + [@timeline.latest()]
+  claim @timeline.latest().event == if result { Event.done(step) } else { Event.failed(step) }
+  claim @lines() == if result { (old @lines()).after(step) } else { old @lines() }
+
+  _ = @wait_out(step.delay)
+  is_done = Board.drive(step) is :done
+
+  // The next delay has to count from when the board finished, so the clock is read again.
+  @record(@wait_out(step.delay), if is_done { :done(step) } else { :failed(step) })
+  is_done
+}
