@@ -1,0 +1,63 @@
+// A move from one state to another. Once it has begun, it has to be brought to an end.
+
+import ./panel { State, Step }
+import ./sequencer { Sequencer }
+
+pub unique type Transition {
+  pub readonly origin: State,
+  pub readonly target: State,
+  is_rolling_back: Bool,
+} must finish
+
+pub type Outcome = reached(State) | rolled_back(State)
+
+pub fn Outcome.state(self) -> State {
+  match self {
+    :reached(state) | :rolled_back(state) => state
+  }
+}
+
+pub fn Transition.begin(origin: State, target: State) -> Transition {
+  Transition { origin, target, is_rolling_back: false }
+}
+
+// The state that it's heading for now.
+pub fn Transition.goal(self) -> State {
+  if @is_rolling_back { @origin } else { @target }
+}
+
+// The state that it would head for if it turned around.
+pub fn Transition.other_end(self) -> State {
+  if @is_rolling_back { @target } else { @origin }
+}
+
+pub fn Transition.turn_around(edit self) { @is_rolling_back = not @is_rolling_back }
+
+// Heads for whichever end has less power on.
+pub fn Transition.head_down(edit self) {
+  claim @goal().height == min(@origin.height, @target.height)
+
+  @is_rolling_back = @origin.height < @target.height
+}
+
+// Takes steps until the panel reaches the goal, or else returns the step that failed.
+pub fn Transition.advance(self, edit sequencer: Sequencer) -> Step? {
+  claim match result {
+    none => sequencer.lines() == @goal().lines()
+    some(step) => sequencer.timeline.latest().event == :failed(step)
+  }
+
+  while sequencer.lines().next_step(@goal()) is some(step) {
+    if not sequencer.attempt(step) { return step }
+  }
+
+  none
+}
+
+pub fn Transition.finish(take self, sequencer: Sequencer) -> Outcome {
+  proved require sequencer.lines() == @goal().lines()
+  claim sequencer.lines() == result.state().lines()
+
+  Transition { origin, target, is_rolling_back } = take self
+  if is_rolling_back { :rolled_back(origin) } else { :reached(target) }
+}
