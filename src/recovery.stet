@@ -1,5 +1,6 @@
 // Sees a transition through, and asks the operator what to do when one of its steps fails.
 
+import ./board { Board }
 import ./panel { State, Step }
 import ./sequencer { Sequencer }
 import ./transition { Outcome, Transition }
@@ -8,21 +9,46 @@ import ./transition { Outcome, Transition }
 pub data Stall { step: Step, goal: State, other_end: State }
 
 pub port Operator {
-  choose_recovery(stall: Stall) within forever -> retry | turn_around | no_answer
+  choose_recovery(stall: Stall) within forever -> retry | turn_around | force_off | no_answer
+
+  // Shows the warning. Anything short of an explicit yes is a no.
+  confirm_force_off() within forever -> yes | no
+}
+
+type Decision = retry | turn_around | head_down | force_off
+
+// A no to the warning goes back to the choice, and leaves the panel alone.
+fn decide(stall: Stall) -> Decision {
+  claim if result == :force_off { last Operator.confirm_force_off returned :yes }
+
+  loop {
+    match Operator.choose_recovery(stall) {
+      :retry => return :retry
+      :turn_around => return :turn_around
+      :force_off => if Operator.confirm_force_off() is :yes { return :force_off }
+      :no_answer | :timed_out | :canceled | :malformed => return :head_down
+    }
+  }
 }
 
 pub fn run_transition(edit sequencer: Sequencer, origin: State, target: State) -> Outcome {
   // Whatever fails, the panel ends in one of its states, which is the one that's reported.
   claim sequencer.lines() == result.state().lines()
-  claim result == :reached(target) or result == :rolled_back(origin)
+  claim result == :reached(target) or result == :rolled_back(origin) or result == :forced_off
+
+  // Power is only cut after a yes, and then the timeline and the outcome both say so.
+  claim before Board.cut_power { last Operator.confirm_force_off returned :yes }
+  claim Board.cut_power.calls.size == if result == :forced_off { 1 } else { 0 }
+  claim if result == :forced_off { sequencer.timeline.latest().event == :forced_off }
 
   var transition = Transition.begin(origin, target)
   while transition.advance(edit sequencer) is some(step) {
     stall = Stall { step, goal: transition.goal(), other_end: transition.other_end() }
-    match Operator.choose_recovery(stall) {
+    match decide(stall) {
       :retry => {}
       :turn_around => transition.turn_around()
-      :no_answer | :timed_out | :canceled | :malformed => transition.head_down()
+      :head_down => transition.head_down()
+      :force_off => return transition.force_off(edit sequencer)
     }
   }
 

@@ -1,4 +1,4 @@
-import ./board { Board, SimulatedBoard }
+import ./board { SimulatedBoard }
 import ./panel { Lines }
 import ./timeline { Event }
 
@@ -7,6 +7,7 @@ type Nobody {}
 
 Nobody is Operator {
   fn choose_recovery(self, _stall: Stall) -> Operator.choose_recovery { :no_answer }
+  fn confirm_force_off(self) -> Operator.confirm_force_off { :no }
 }
 
 with Operator = Nobody {}
@@ -84,4 +85,91 @@ test "a rollback that fails can turn around again"
   _ = powered_on()
   expect Operator.choose_recovery.calls[1].args.stall
     == Stall { step: :logic_off, goal: :off, other_end: :on }
+}
+
+test "a yes forces power off at once, and the timeline marks it"
+    with Board = SimulatedBoard([:backlight_on]) {
+  var sequencer = Sequencer()
+  Operator.choose_recovery.answer_next(:force_off)
+  Operator.confirm_force_off.answer_next(:yes)
+  expect run_transition(edit sequencer, :off, :on) == :forced_off
+  expect before Board.cut_power { Operator.confirm_force_off returned :yes }
+  expect Board.read_lines() == Lines {}
+  expect events(sequencer)[3..] == [:failed(:backlight_on), :forced_off]
+  expect sequencer.timeline.gap_before(4) == 0s
+
+  // The rails still get their time to drain before the next power-up.
+  expect run_transition(edit sequencer, :off, :standby) == :reached(:standby)
+  expect sequencer.timeline.gap_before(5) == 500ms
+}
+
+test "anything but a yes goes back to the choice" with Board = SimulatedBoard([:backlight_on]) {
+  Operator.choose_recovery.answer_next(:force_off)
+  Operator.confirm_force_off.answer_next(each(:no, :timed_out, :canceled, :malformed))
+  Operator.choose_recovery.answer_next(:retry)
+  _ = powered_on()
+  expect Board.cut_power never called
+  expect Board.drive.calls.size == 5
+}
+
+// The spec's rules, written without the sequencer's code.
+type FragileBoard { outcomes: List<Bool>, raised: List<Text> = [], changed_at: MonotonicTime }
+
+table wiring(step: Step) -> (Str, Bool, Duration) {
+  :logic_on      => ("logic", true, 500ms)
+  :analog_on     => ("analog", true, 10ms)
+  :reset_release => ("reset", true, 20ms)
+  :backlight_on  => ("backlight", true, 120ms)
+  :backlight_off => ("backlight", false, 5ms)
+  :reset_assert  => ("reset", false, 50ms)
+  :analog_off    => ("analog", false, 100ms)
+  :logic_off     => ("logic", false, 30ms)
+}
+
+const power_up_order: List<Text> = ["logic", "analog", "reset", "backlight"]
+
+FragileBoard is Board {
+  fn drive(edit self, step: Step) -> Board.drive {
+    (line, is_up, delay) = wiring(step)
+    expect Clock.monotonic() - @changed_at >= delay
+    expect line == if is_up { power_up_order[@raised.size] } else { @raised[@raised.size - 1] }
+    if @outcomes.pop() == false { return :failed }
+    if is_up { @raised.push(line) } else { _ = @raised.pop() }
+    @changed_at = Clock.monotonic()
+    :done
+  }
+
+  fn cut_power(edit self) {
+    @raised = []
+    @changed_at = Clock.monotonic()
+  }
+
+  fn read_lines(self) -> Lines {
+    Lines {
+      logic: @raised.has("logic"),
+      analog: @raised.has("analog"),
+      is_reset_released: @raised.has("reset"),
+      backlight: @raised.has("backlight"),
+    }
+  }
+}
+
+test "whatever fails and whatever the answers, the panel is unharmed and ends in a state" (
+  targets: List<State>,
+  outcomes: List<Bool>,
+  choices: List<Operator.choose_recovery>,
+  confirmations: List<Operator.confirm_force_off>,
+) with Board = FragileBoard { outcomes, changed_at: Clock.monotonic() } {
+  for choice in choices { Operator.choose_recovery.answer_next(choice) }
+  for answer in confirmations { Operator.confirm_force_off.answer_next(answer) }
+
+  var sequencer = Sequencer(), state = State.off
+  for target in targets {
+    state = run_transition(edit sequencer, state, target).state()
+    expect Board.read_lines() == state.lines()
+  }
+
+  yeses = Operator.confirm_force_off.calls.count(call => call.result == :yes)
+  expect Board.cut_power.calls.size == yeses
+  expect events(sequencer).count(event => event == :forced_off) == yeses
 }

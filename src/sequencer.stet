@@ -63,3 +63,14 @@ pub fn Sequencer.attempt(edit self, step: Step) -> Bool {
   @record(@wait_out(step.delay), if is_done { :done(step) } else { :failed(step) })
   is_done
 }
+
+// Drops every line at once, without the ordered teardown or its delays.
+pub fn Sequencer.force_off(edit self) {
+  proved require @timeline.latest().event is :failed(_)
+  claim Board.cut_power.calls.size == 1
+  claim @timeline.entries == old @timeline.entries + [@timeline.latest()]
+  claim @timeline.latest().event == :forced_off and @lines() == Lines {}
+
+  Board.cut_power()
+  @record(@wait_out(0s), :forced_off)
+}

@@ -9,11 +9,12 @@ pub unique type Transition {
   is_rolling_back: Bool,
 } must finish
 
-pub type Outcome = reached(State) | rolled_back(State)
+pub type Outcome = reached(State) | rolled_back(State) | forced_off
 
 pub fn Outcome.state(self) -> State {
   match self {
     :reached(state) | :rolled_back(state) => state
+    :forced_off => :off
   }
 }
 
@@ -60,4 +61,12 @@ pub fn Transition.finish(take self, sequencer: Sequencer) -> Outcome {
 
   Transition { origin, target, is_rolling_back } = take self
   if is_rolling_back { :rolled_back(origin) } else { :reached(target) }
+}
+
+pub fn Transition.force_off(take self, edit sequencer: Sequencer) -> Outcome {
+  proved require sequencer.timeline.latest().event is :failed(_)
+
+  Transition { .. } = take self
+  sequencer.force_off()
+  :forced_off
 }
