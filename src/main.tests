@@ -1,0 +1,102 @@
+// These tests run the real main on a simulated machine.
+import server/scenarios { run_command }
+
+fn with_machine(scene: fn()) { scenarios.run(main, autostart: false, scene) }
+
+// Returns what a successful run printed.
+fn output_of(arguments: Str, input: Str) -> Text {
+  run = run_command(arguments, input: input.bytes)
+  expect run.exit_code == 0 and run.stderr == ""
+  run.stdout
+}
+
+// Picks out the timeline's rows, and drops their times.
+fn events_in(output: Str) -> List<Text> {
+  output.lines().filter(line => line.contains(" +")).map(row => "{row[27..]}")
+}
+
+const power_up: List<Text> = [
+  "logic rail on",
+  "analog rail on",
+  "reset released [standby]",
+  "backlight on [on]",
+]
+
+const power_down: List<Text> = [
+  "backlight off [standby]",
+  "reset asserted",
+  "analog rail off",
+  "logic rail off [off]",
+]
+
+test "a target is planned, driven and reported" with scenarios {
+  with_machine(() => {
+    expect output_of("", "standby\n").contains("""
+      Plan, from off to standby:
+        wait 500 ms, logic rail on
+        wait 10 ms, analog rail on
+        wait 20 ms, reset released
+         time (ms)     gap (ms)  event
+           500.000     +500.000  logic rail on
+           510.000      +10.000  analog rail on
+           530.000      +20.000  reset released [standby]
+      Reached standby.
+
+      Panel: standby (logic on, analog on, reset released, backlight off)
+      """)
+  })
+}
+
+test "leaving powers the panel down in order" with scenarios {
+  with_machine(() => {
+    for input in ["on\nquit\non\n", "on\n", " ON \r\non\nstandby\noff"] {
+      expect events_in(output_of("", input)) == power_up + power_down
+    }
+
+    expect events_in(output_of("", "")).is_empty()
+  })
+}
+
+test "an answer that isn't on the menu is asked for again" with scenarios {
+  with_machine(() => {
+    run = run_command("", input: concat(["force\n\n", [0xff, '\n']]))
+    expect run.stdout.count("Type one of: on, standby, off") == 3
+    expect events_in(run.stdout).is_empty()
+  })
+}
+
+test "a forced power-off follows the warning and a yes" with scenarios {
+  with_machine(() => {
+    output = output_of("--fail analog-on", "on\nforce\nyes\n")
+    expect events_in(output) == [
+      "logic rail on",
+      "FAILED: analog rail on",
+      "FORCED power-off, ordered teardown skipped [off]",
+    ]
+
+    expect output.cut_text("FORCED").0.contains("may damage the panel.\nForce the power off? [y/N]")
+  })
+}
+
+test "without a yes, the panel is rolled back in order" with scenarios {
+  with_machine(() => {
+    for rest in ["", "\n", "no\n", "no\nyes\n", "force\nback\n", "yes please\n"] {
+      output = output_of("--fail analog-on", "on\nforce\n{rest}")
+      expect events_in(output)
+        == ["logic rail on", "FAILED: analog rail on", "logic rail off [off]"]
+      expect output.contains("Rolled back to off.")
+    }
+  })
+}
+
+test "rolling back the last power-down keeps the session open" with scenarios {
+  with_machine(() => {
+    output = output_of("--fail reset-assert", "on\nquit\nback\nquit\n")
+    expect output.contains("Rolled back to on.")
+    expect events_in(output)[7..] == power_down
+  })
+}
+
+test "a step that doesn't exist is a usage error" with scenarios {
+  with_machine(() => { expect run_command("--fail toaster").exit_code == 2 })
+}

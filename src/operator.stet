@@ -1,0 +1,28 @@
+// What the person at the terminal is asked when a step fails.
+
+import ./questions { Choice }
+import ./recovery { Operator, Stall }
+
+pub data Person {}
+
+pub Person is Operator {
+  fn choose_recovery(self, stall: Stall) -> Operator.choose_recovery {
+    choices = [
+      Choice { word: "retry", meaning: "try it again, and head for [{stall.goal.name}]" },
+      Choice { word: "back", meaning: "turn around, and head for [{stall.other_end.name}]" },
+      Choice { word: "force", meaning: "cut all power now" },
+    ]
+
+    answers: [Operator.choose_recovery; 3] = [:retry, :turn_around, :force_off]
+    index = questions.choose("The step \"{stall.step.label}\" failed. What now?", choices)
+    answers[index else return :no_answer]
+  }
+
+  fn confirm_force_off(self) -> Operator.confirm_force_off {
+    claim (result == :yes) == questions.confirm returned true
+
+    Console.print("WARNING: a forced power-off drops every line at once.")
+    Console.print("It skips the ordered teardown and its delays, and may damage the panel.")
+    if questions.confirm("Force the power off?") { :yes } else { :no }
+  }
+}

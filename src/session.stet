@@ -1,0 +1,79 @@
+// The main menu, and what each of its choices does.
+
+import ./board { Board }
+import ./panel { Lines, State }
+import ./questions { Choice }
+import ./recovery
+import ./sequencer { Sequencer }
+import ./timeline
+
+table Action | meaning: Str {
+  on         | "everything on"
+  standby    | "rails up and reset released, backlight off"
+  off        | "everything off"
+  quit       | "power down in order, and leave"
+}
+
+fn describe(lines: Lines) -> Text {
+  logic = if lines.logic { "on" } else { "off" }
+  analog = if lines.analog { "on" } else { "off" }
+  reset = if lines.is_reset_released { "released" } else { "asserted" }
+  backlight = if lines.backlight { "on" } else { "off" }
+  "logic {logic}, analog {analog}, reset {reset}, backlight {backlight}"
+}
+
+// With no answer, as when the input has ended, the session is over.
+fn choose_action(state: State) -> Action {
+  Console.print("")
+  Console.print("Panel: {state.name} ({describe(Board.read_lines())})")
+  choices = Action.all.map(action => Choice { word: action.name, meaning: action.meaning })
+  Action.all[questions.choose("What next?", choices) else return :quit]
+}
+
+// Returns the state that the panel ends in.
+fn move_to(edit sequencer: Sequencer, state: State, target: State) -> State {
+  proved require sequencer.lines() == state.lines()
+  claim sequencer.lines() == result.lines()
+
+  if target == state {
+    Console.print("The panel is already there.")
+    return state
+  }
+
+  Console.print("Plan, from {state.name} to {target.name}:")
+  for step in panel.plan(state.lines(), target) {
+    Console.print("  wait {step.delay.ms()} ms, {step.label}")
+  }
+
+  Console.print(timeline.heading)
+  outcome = recovery.run_transition(edit sequencer, state, target)
+  Console.print(match outcome {
+    :reached(end) => "Reached {end.name}."
+    :rolled_back(end) => "Rolled back to {end.name}."
+    :forced_off => "Power was FORCED off."
+  })
+
+  outcome.state()
+}
+
+pub fn run(edit sequencer: Sequencer) {
+  proved require sequencer.lines() == State.off.lines()
+  claim sequencer.lines() == State.off.lines()
+
+  var state = State.off
+  loop {
+    invariant sequencer.lines() == state.lines()
+
+    match choose_action(state) {
+      :on => state = move_to(edit sequencer, state, :on)
+      :standby => state = move_to(edit sequencer, state, :standby)
+      :off => state = move_to(edit sequencer, state, :off)
+      :quit => {
+        if state != :off { state = move_to(edit sequencer, state, :off) }
+
+        // If the operator rolled that back, the panel still has power, so the session goes on.
+        if state == :off { return }
+      }
+    }
+  }
+}
