@@ -1,5 +1,7 @@
 // These tests run the real main on a simulated machine.
-import server/scenarios { run_command }
+import tasks
+import extra/tui
+import server/scenarios { HostProcess, becomes_true, run_command, start_command }
 
 fn with_machine(scene: fn()) { scenarios.run(main, autostart: false, scene) }
 
@@ -99,4 +101,66 @@ test "rolling back the last power-down keeps the session open" with scenarios {
 
 test "a step that doesn't exist is a usage error" with scenarios {
   with_machine(() => { expect run_command("--fail toaster").exit_code == 2 })
+}
+
+// Everything that the terminal has shown, as long as it fits in 200 rows.
+fn screen(app: HostProcess) -> Text {
+  var pane = tui.Pane.new(80, 200, 0)
+  _ = pane.push(app.terminal_output().bytes)
+  pane.frame(0).text()
+}
+
+// Types the keys once the program has had time to ask its next question.
+fn press(app: HostProcess, keys: Str) {
+  _ = tasks.sleep(2s)
+  app.type_text(keys)
+}
+
+fn shows(app: HostProcess, text: Str) -> Bool { becomes_true(5s, () => screen(app).contains(text)) }
+
+test "on a terminal, a target is picked by the arrows or by typing it" with scenarios {
+  with_machine(() => {
+    app = start_command("", has_terminal: true)
+    press(app, "\u{1b}[B\r")
+    expect shows(app, "Reached standby.")
+    press(app, "on\r")
+    expect shows(app, "Reached on.")
+    press(app, "off\r")
+    expect shows(app, "Reached off.")
+    press(app, "quit\r")
+    expect app.wait_for_exit(5s) == 0
+    expect events_in(screen(app)) == power_up + power_down
+  })
+}
+
+test "on a terminal, Esc, Ctrl-C and Ctrl-D power down and leave" with scenarios {
+  with_machine(() => {
+    for key in ["\u{1b}", "\u{3}", "\u{4}"] {
+      app = start_command("", has_terminal: true)
+      press(app, "on\r")
+      press(app, key)
+      expect app.wait_for_exit(5s) == 0
+      expect events_in(screen(app)) == power_up + power_down
+    }
+  })
+}
+
+test "on a terminal, only a yes gets past the warning" with scenarios {
+  with_machine(() => {
+    app = start_command("--fail analog-on", has_terminal: true)
+    press(app, "on\r")
+    for refusal in ["\r", "n\r", "\u{3}"] {
+      press(app, "force\r")
+      press(app, refusal)
+    }
+
+    press(app, "force\r")
+    _ = tasks.sleep(1m)
+    expect screen(app).count("may damage the panel") == 4
+    expect not screen(app).contains("FORCED")
+    press(app, "y\r")
+    expect shows(app, "FORCED power-off")
+    press(app, "quit\r")
+    expect app.wait_for_exit(5s) == 0
+  })
 }

@@ -3,6 +3,13 @@
 import ./questions { Choice }
 import ./recovery { Operator, Stall }
 
+// It's part of the question, so that it's still seen when the output is redirected.
+const warning = """
+  WARNING: a forced power-off drops every line at once.
+  It skips the ordered teardown and its delays, and may damage the panel.
+  Force the power off?
+  """
+
 pub data Person {}
 
 pub Person is Operator {
@@ -21,8 +28,6 @@ pub Person is Operator {
   fn confirm_force_off(self) -> Operator.confirm_force_off {
     claim (result == :yes) == questions.confirm returned true
 
-    Console.print("WARNING: a forced power-off drops every line at once.")
-    Console.print("It skips the ordered teardown and its delays, and may damage the panel.")
-    if questions.confirm("Force the power off?") { :yes } else { :no }
+    if questions.confirm(warning) { :yes } else { :no }
   }
 }

@@ -1,16 +1,39 @@
 // Asks the operator questions. Each gives none, or false, if there's no answer.
+//
+// A terminal gets menus. Anything else, such as a pipe, answers with a word on a line.
 
 import io
+import screen_io { Interrupted, ScreenIo }
 import system
+import terminal { NoTerminal }
+import extra/prompt
 
 pub data Choice { word: Text, meaning: Text }
 
+fn Choice.label(self) -> Text { "{@word.pad_end(9)}{@meaning}" }
+
 // Returns the index of the choice.
 pub fn choose(question: Str, choices: [Choice]) -> Size? {
-  claim if result is some(index) { index < choices.size }
+  choose_from_menu(question, choices) catch e {
+    match e {
+      NoTerminal(_) => choose_by_word(question, choices)
+      Interrupted(_) => none
+      system.FsError(reason) => {
+        report_unreadable("{reason}")
+        none
+      }
+    }
+  }
+}
 
+fn choose_from_menu(question: Str, choices: [Choice]) -> Size? {
+  var menu = prompt.Menu.new(question, choices.map(choice => choice.label()))
+  terminal.prompt(screen => with ScreenIo = screen { menu.select() })
+}
+
+fn choose_by_word(question: Str, choices: [Choice]) -> Size? {
   Console.print(question)
-  for choice in choices { Console.print("  {choice.word.pad_end(9)}{choice.meaning}") }
+  for choice in choices { Console.print("  {choice.label()}") }
   loop {
     answer = (try read_answer()).lower_ascii()
     if choices.find_where(choice => choice.word == answer) is some(index) { return index }
@@ -19,6 +42,23 @@ pub fn choose(question: Str, choices: [Choice]) -> Size? {
 }
 
 pub fn confirm(question: Str) -> Bool {
+  confirm_on_terminal(question) catch e {
+    match e {
+      NoTerminal(_) => confirm_by_word(question)
+      Interrupted(_) => false
+      system.FsError(reason) => {
+        report_unreadable("{reason}")
+        false
+      }
+    }
+  }
+}
+
+fn confirm_on_terminal(question: Str) -> Bool {
+  terminal.prompt(screen => with ScreenIo = screen { prompt.confirm(question, false) })
+}
+
+fn confirm_by_word(question: Str) -> Bool {
   Console.print("{question} [y/N]")
   read_answer() is some(answer) and is_yes(answer)
 }
@@ -32,9 +72,11 @@ expect not ["", "n", "ye", "yes?", "yes no", "force", "1"].any(answer => is_yes(
 
 fn read_answer() -> Text? {
   line = io.read_stdin_line(system.no_limit) catch e {
-    if e.reason is not :canceled { Log.line("can't read the answer: {e.reason}") }
+    if e.reason is not :canceled { report_unreadable("{e.reason}") }
     return none
   }
 
   (try line).trim().utf8_lossy()
 }
+
+fn report_unreadable(reason: LogLine) { Log.line("can't read the answer: {reason}") }
