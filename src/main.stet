@@ -1,4 +1,5 @@
 import cli
+import sockets
 import ./board { Board, SimulatedBoard }
 import ./operator { Person }
 import ./panel { Step }
@@ -17,9 +18,16 @@ Options is cli.Cli { faults as "--fail" }
 claim never uses Board.drive except [Sequencer.attempt]
 claim never uses Board.cut_power except [recovery.run_transition]
 
+fn run_session(faults: List<Step>) {
+  var sequencer = Sequencer()
+  with Board = SimulatedBoard(faults), Operator = Person {} { session.run(edit sequencer) }
+}
+
 fn main() -> u8 {
   options = cli.read<Options>("panel") catch e { return cli.report(e) }
-  var sequencer = Sequencer()
-  with Board = SimulatedBoard(options.faults), Operator = Person {} { session.run(edit sequencer) }
+
+  // A signal cancels the session, which then powers the panel down before the program ends.
+  (_, received) = sockets.until_signal([:int, :term, :hup], 5s, () => run_session(options.faults))
+  if received is some(signal) { Signals.exit_with_signal(signal) }
   0
 }

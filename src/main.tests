@@ -164,3 +164,37 @@ test "on a terminal, only a yes gets past the warning" with scenarios {
     expect app.wait_for_exit(5s) == 0
   })
 }
+
+test "a signal during a power-up rolls it back, with every delay kept" with scenarios {
+  with_machine(() => {
+    app = start_command("--fail analog-off")
+    app.type_text("on\nforce\nyes\n")
+    _ = tasks.sleep(505ms)
+    app.signal(each(:int, :term, :hup))
+    expect app.wait_for_exit(4s) is not none
+    expect app.stdout().ends_with("""
+           510.000      +10.000  analog rail on
+           610.000     +100.000  FAILED: analog rail off
+           710.000     +100.000  analog rail off
+           740.000      +30.000  logic rail off [off]
+      Rolled back to off.
+
+      """)
+  })
+}
+
+test "a signal at any question powers the panel down" with scenarios {
+  with_machine(() => {
+    has_terminal = each(false, true)
+    app = start_command("--fail backlight-off", has_terminal: has_terminal)
+    for answer in ["on", "standby", "force"][..each(1..4)] {
+      press(app, if has_terminal { "{answer}\r" } else { "{answer}\n" })
+    }
+
+    _ = tasks.sleep(2s)
+    app.signal(:term)
+    expect app.wait_for_exit(4s) == 143
+    output = if has_terminal { screen(app) } else { app.stdout() }
+    expect events_in(output) == power_up + ["FAILED: backlight off"] + power_down
+  })
+}

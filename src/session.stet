@@ -1,5 +1,6 @@
 // The main menu, and what each of its choices does.
 
+import tasks
 import ./board { Board }
 import ./panel { Lines, State }
 import ./questions { Choice }
@@ -24,6 +25,8 @@ fn describe(lines: Lines) -> Text {
 
 // With no answer, as when the input has ended, the session is over.
 fn choose_action(state: State) -> Action {
+  if tasks.is_canceled() { return :quit }
+
   Console.print("")
   Console.print("Panel: {state.name} ({describe(Board.read_lines())})")
   choices = Action.all.map(action => Choice { word: action.name, meaning: action.meaning })

@@ -1,5 +1,6 @@
 // A move from one state to another. Once it has begun, it has to be brought to an end.
 
+import tasks
 import ./panel { State, Step }
 import ./sequencer { Sequencer }
 
@@ -41,18 +42,19 @@ pub fn Transition.head_down(edit self) {
   @is_rolling_back = @origin.height < @target.height
 }
 
-// Takes steps until the panel reaches the goal, or else returns the step that failed.
-pub fn Transition.advance(self, edit sequencer: Sequencer) -> Step? {
+// Takes steps until the panel reaches the goal, or else returns the step that failed. If the
+// program is being stopped, it heads down.
+pub fn Transition.advance(edit self, edit sequencer: Sequencer) -> Step? {
   claim match result {
     none => sequencer.lines() == @goal().lines()
     some(step) => sequencer.timeline.latest().event == :failed(step)
   }
 
-  while sequencer.lines().next_step(@goal()) is some(step) {
+  loop {
+    if tasks.is_canceled() { @head_down() }
+    step = try sequencer.lines().next_step(@goal())
     if not sequencer.attempt(step) { return step }
   }
-
-  none
 }
 
 pub fn Transition.finish(take self, sequencer: Sequencer) -> Outcome {
