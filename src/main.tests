@@ -198,3 +198,13 @@ test "a signal at any question powers the panel down" with scenarios {
     expect events_in(output) == power_up + ["FAILED: backlight off"] + power_down
   })
 }
+
+test "a replay prints the same rows, and leaves the panel alone" with scenarios {
+  with_machine(() => {
+    output = output_of("--fail backlight-on", "replay\non\nforce\ny\nreplay\n")
+    rows = output.lines().filter(line => line.contains(" +"))
+    expect output.contains("The timeline is empty.")
+    expect rows.size == 10 and rows[..5] == rows[5..]
+    expect not output.contains("Panel: on")
+  })
+}

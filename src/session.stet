@@ -5,6 +5,7 @@ import ./board { Board }
 import ./panel { Lines, State }
 import ./questions { Choice }
 import ./recovery
+import ./replay
 import ./sequencer { Sequencer }
 import ./timeline
 
@@ -12,6 +13,7 @@ table Action | meaning: Str {
   on         | "everything on"
   standby    | "rails up and reset released, backlight off"
   off        | "everything off"
+  replay     | "play back the timeline so far"
   quit       | "power down in order, and leave"
 }
 
@@ -71,6 +73,7 @@ pub fn run(edit sequencer: Sequencer) {
       :on => state = move_to(edit sequencer, state, :on)
       :standby => state = move_to(edit sequencer, state, :standby)
       :off => state = move_to(edit sequencer, state, :off)
+      :replay => replay.play(sequencer.timeline)
       :quit => {
         if state != :off { state = move_to(edit sequencer, state, :off) }
 

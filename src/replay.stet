@@ -1,0 +1,17 @@
+// Plays a timeline back. It only prints, and never touches the board.
+
+import tasks
+import ./timeline { Timeline, heading }
+
+// Every delay is shorter than this, so only the operator's own pauses are cut short.
+const longest_pause = 1s
+
+pub fn play(timeline: Timeline) {
+  if timeline.entries.is_empty() { return Console.print("The timeline is empty.") }
+
+  Console.print(heading)
+  for index in 0..timeline.entries.size {
+    if tasks.sleep(min(timeline.gap_before(index), longest_pause)) is not :woke { return }
+    Console.print(timeline.row(index))
+  }
+}
