@@ -1,33 +1,50 @@
 import cli
+import io
 import sockets
 import ./board { Board, SimulatedBoard }
 import ./operator { Person }
 import ./panel { Step }
+import ./recording
 import ./recovery { Operator }
+import ./replay
 import ./sequencer { Sequencer }
 import ./session
 
 // Steps a simulated display panel through off, standby and on.
 data Options {
   faults: List<Step>,  // make this step fail once; repeat it for more failures
-}
+  replay: cli.File?,   // check a saved timeline and play it back
+} where replay is none or faults.is_empty(), "--fail can't be used with --replay"
 
-Options is cli.Cli { faults as "--fail" }
+Options is cli.Cli { faults as "--fail STEP" }
 
 // The lines only change through the functions that claim to keep the delays and to wait for a yes.
 claim never uses Board.drive except [Sequencer.attempt]
 claim never uses Board.cut_power except [recovery.run_transition]
 
-fn run_session(faults: List<Step>) {
+fn run_session(faults: List<Step>) -> u8 {
   var sequencer = Sequencer()
-  with Board = SimulatedBoard(faults), Operator = Person {} { session.run(edit sequencer) }
+  with Board = SimulatedBoard(faults), Operator = Person {} {
+    if session.run(edit sequencer) { 0 } else { 1 }
+  }
+}
+
+fn replay_file(path: Path) -> u8 {
+  timeline = recording.decode(io.read(path)) catch e {
+    return io.report(1, "can't replay the timeline: {e}")
+  }
+
+  replay.play(timeline)
+  0
 }
 
 fn main() -> u8 {
   options = cli.read<Options>("panel") catch e { return cli.report(e) }
+  if options.replay is some(file) { return replay_file(file.path()) }
 
   // A signal cancels the session, which then powers the panel down before the program ends.
-  (_, received) = sockets.until_signal([:int, :term, :hup], 5s, () => run_session(options.faults))
+  (code, received) =
+    sockets.until_signal([:int, :term, :hup], 5s, () => run_session(options.faults))
   if received is some(signal) { Signals.exit_with_signal(signal) }
-  0
+  code
 }

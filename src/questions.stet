@@ -70,6 +70,34 @@ fn is_yes(answer: Str) -> Bool {
 expect ["y", "Y", "yes", "YES"].all(answer => is_yes(answer))
 expect not ["", "n", "ye", "yes?", "yes no", "force", "1"].any(answer => is_yes(answer))
 
+// Asks for a line of text. A blank one is no answer.
+pub fn ask(question: Str) -> Text? {
+  typed = ask_on_terminal(question) catch e {
+    match e {
+      NoTerminal(_) => {
+        Console.print(question)
+        read_answer()
+      }
+      Interrupted(_) => none
+      system.FsError(reason) => {
+        report_unreadable("{reason}")
+        none
+      }
+    }
+  }
+
+  answer = (try typed).trim()
+  if answer.is_empty() { none } else { answer }
+}
+
+fn ask_on_terminal(question: Str) -> Text? {
+  var input = prompt.Input.new("{question} ", [])
+  match terminal.prompt(screen => with ScreenIo = screen { input.read() }) {
+    :text(typed) => typed
+    :interrupted | :eof => none
+  }
+}
+
 fn read_answer() -> Text? {
   line = io.read_stdin_line(system.no_limit) catch e {
     if e.reason is not :canceled { report_unreadable("{e.reason}") }

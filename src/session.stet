@@ -1,19 +1,22 @@
 // The main menu, and what each of its choices does.
 
+import io
 import tasks
 import ./board { Board }
 import ./panel { Lines, State }
 import ./questions { Choice }
+import ./recording
 import ./recovery
 import ./replay
 import ./sequencer { Sequencer }
-import ./timeline
+import ./timeline { Timeline, heading }
 
 table Action | meaning: Str {
   on         | "everything on"
   standby    | "rails up and reset released, backlight off"
   off        | "everything off"
   replay     | "play back the timeline so far"
+  save       | "write the timeline so far to a file"
   quit       | "power down in order, and leave"
 }
 
@@ -50,7 +53,7 @@ fn move_to(edit sequencer: Sequencer, state: State, target: State) -> State {
     Console.print("  wait {step.delay.ms()} ms, {step.label}")
   }
 
-  Console.print(timeline.heading)
+  Console.print(heading)
   outcome = recovery.run_transition(edit sequencer, state, target)
   Console.print(match outcome {
     :reached(end) => "Reached {end.name}."
@@ -61,11 +64,28 @@ fn move_to(edit sequencer: Sequencer, state: State, target: State) -> State {
   outcome.state()
 }
 
-pub fn run(edit sequencer: Sequencer) {
+// Returns whether it was saved.
+fn save(timeline: Timeline) -> Bool {
+  name = questions.ask("Name for the new file, in this folder:") else {
+    Console.print("Nothing was saved.")
+    return false
+  }
+
+  io.save_new("./{name}", recording.encode(timeline)) catch e {
+    Log.line("can't save the timeline: {e}")
+    return false
+  }
+
+  Console.print("Saved {timeline.entries.size.with_noun("event", "events")}.")
+  true
+}
+
+// Returns false if the operator's last try at saving didn't save anything.
+pub fn run(edit sequencer: Sequencer) -> Bool {
   proved require sequencer.lines() == State.off.lines()
   claim sequencer.lines() == State.off.lines()
 
-  var state = State.off
+  var state = State.off, is_save_failed = false
   loop {
     invariant sequencer.lines() == state.lines()
 
@@ -74,11 +94,12 @@ pub fn run(edit sequencer: Sequencer) {
       :standby => state = move_to(edit sequencer, state, :standby)
       :off => state = move_to(edit sequencer, state, :off)
       :replay => replay.play(sequencer.timeline)
+      :save => is_save_failed = not save(sequencer.timeline)
       :quit => {
         if state != :off { state = move_to(edit sequencer, state, :off) }
 
         // If the operator rolled that back, the panel still has power, so the session goes on.
-        if state == :off { return }
+        if state == :off { return not is_save_failed }
       }
     }
   }

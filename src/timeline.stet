@@ -8,7 +8,7 @@ pub type Event = done(Step) | failed(Step) | forced_off
 pub data Entry { at: Duration, event: Event, lines: Lines }
 
 // Why an event can't come next.
-pub table Refusal | message: Str {
+pub table Refusal | message: LogLine {
   out_of_order    | "the step is out of order"
   too_soon        | "it comes too soon"
   nothing_failed  | "power is forced off, but no step has just failed"
