@@ -56,6 +56,10 @@ pub fn Sequencer.attempt(edit self, step: Step) -> Bool {
   claim @timeline.latest().event == if result { Event.done(step) } else { Event.failed(step) }
   claim @lines() == if result { (old @lines()).after(step) } else { old @lines() }
 
+  // Its time is a reading of the clock from after the board answered.
+  claim after Board.drive returned _ { Clock.monotonic called }
+  claim last Clock.monotonic returned now and @timeline.latest().at == now - old @started
+
   _ = @wait_out(step.delay)
   is_done = Board.drive(step) is :done
 
