@@ -239,6 +239,7 @@ test "a save never replaces a file or leaves the folder, and can be tried again"
       expect events_in(run.stdout) == power_up + power_down
     }
 
+    expect run_command("", input: "save\na/b\n").stderr.ends_with("isn't a plain file name\n")
     expect run_command("", input: "save\n\n").stdout.contains("Nothing was saved.")
     expect run_command("", input: "save\nnotes.txt\nsave\nrun.json\n").exit_code == 0
     expect read_file("notes.txt") == "mine"

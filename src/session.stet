@@ -72,7 +72,8 @@ fn save(timeline: Timeline) -> Bool {
   }
 
   io.save_new("./{name}", recording.encode(timeline)) catch e {
-    Log.line("can't save the timeline: {e}")
+    why: LogLine = if e.reason is :invalid { "that isn't a plain file name" } else { "{e}" }
+    Log.line("can't save the timeline: {why}")
     return false
   }
 
