@@ -16,3 +16,21 @@
 4. A transition that stops partway always ends in a state the panel allows.
 5. Power is only forced off after I've said yes to the warning, and the timeline marks it as forced.
 6. The timeline shows what really happened to the panel, and a saved one replays the same.
+
+## Other rules
+- A session starts with the panel off, and counts it as having just gone off.
+- A failed attempt and a forced power-off both count as a change, so the next step waits its whole
+  delay after them. A forced power-off has no delay of its own, and can't fail.
+- Only `y` or `yes`, in either case, answers the warning. Anything else leaves the power alone.
+- A rollback keeps the usual order and delays. If one of its steps fails, the same three choices are
+  offered, and `back` then heads for the original target again.
+- Esc, Ctrl-C, Ctrl-D and the end of the input are no answer. At the main menu that means `quit`.
+- Turning back from the power-down that `quit` began keeps the session open.
+- SIGINT, SIGTERM, SIGHUP or a closed output pipe powers the panel down in order, with no questions,
+  and then ends the program. It's killed if that takes over 5 s, or at a second Ctrl-C.
+- `save` writes JSON to a new file in the working folder, and never replaces a file. It holds the
+  timeline so far, so choose `off` first to include the last power-down.
+- A replay only prints. It keeps the recorded pace, but waits at most 1 s between rows.
+- A saved timeline that ends between two states is refused.
+- The exit code is 1 if a file can't be replayed or the session's last `save` saved nothing, and 2
+  for a wrong option.
