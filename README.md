@@ -44,7 +44,7 @@ reports, and that a failed step leaves its line as it was.
 - No step is sent to the board until its delay has passed since the change before it. Apart from
   the backlight's 120 ms, that the delays are the numbers in the table is only tested.
 - A transition that ends has reached its target, gone back to where it began, or been forced off,
-  and a session that ends leaves the panel off. That they do end is only tested.
+  and a session that ends without being killed leaves the panel off. That they do end is only tested.
 - Power is only forced off when a step has failed and the latest warning in that transition got a
   yes, and the timeline then records it as forced. Which typed answers count as a yes is only tested.
 - A timeline that's loaded from a file keeps the same order and delays, or it's refused.

@@ -88,6 +88,7 @@ pub fn run(edit sequencer: Sequencer) -> Bool {
 
   var state = State.off, is_save_failed = false
   loop {
+    // The menu is only ever shown with the panel at rest in one of its states.
     invariant sequencer.lines() == state.lines()
 
     match choose_action(state) {
