@@ -93,6 +93,19 @@ test "without a yes, the panel is rolled back in order" with scenarios {
   })
 }
 
+test "a rollback returns to standby, if that's where it began" with scenarios {
+  with_machine(() => {
+    for (fault, target) in [("backlight-on", "on"), ("logic-off", "off")] {
+      output = output_of("--fail {fault}", "standby\n{target}\nback\n")
+      expect output.contains("""
+        Rolled back to standby.
+
+        Panel: standby (logic on, analog on, reset released, backlight off)
+        """)
+    }
+  })
+}
+
 test "rolling back the last power-down keeps the session open" with scenarios {
   with_machine(() => {
     output = output_of("--fail reset-assert", "on\nquit\nback\nquit\n")

@@ -1,7 +1,7 @@
 // Sees a transition through, and asks the operator what to do when one of its steps fails.
 
 import ./board { Board }
-import ./panel { State, Step }
+import ./panel { Lines, State, Step }
 import ./sequencer { Sequencer }
 import ./transition { Outcome, Transition }
 
@@ -32,9 +32,15 @@ fn decide(stall: Stall) -> Decision {
 }
 
 pub fn run_transition(edit sequencer: Sequencer, origin: State, target: State) -> Outcome {
+  proved require sequencer.lines() == origin.lines()
+
   // Whatever fails, the panel ends in one of its states, which is the one that's reported.
   claim sequencer.lines() == result.state().lines()
-  claim result == :reached(target) or result == :rolled_back(origin) or result == :forced_off
+  claim match result {
+    :reached(end) => end == target and sequencer.lines() == target.lines()
+    :rolled_back(end) => end == origin and sequencer.lines() == old sequencer.lines()
+    :forced_off => sequencer.lines() == Lines {}
+  }
 
   // Power is only cut after a yes, and then the timeline and the outcome both say so.
   claim before Board.cut_power { last Operator.confirm_force_off returned :yes }

@@ -1,5 +1,4 @@
 import ./board { SimulatedBoard }
-import ./panel { Lines }
 import ./timeline { Event }
 
 // Gives no answer, unless a test has set one.

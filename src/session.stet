@@ -43,6 +43,13 @@ fn move_to(edit sequencer: Sequencer, state: State, target: State) -> State {
   proved require sequencer.lines() == state.lines()
   claim sequencer.lines() == result.lines()
 
+  // It ends at the target, or with the lines as they stood, unless power was cut.
+  claim if Board.cut_power called {
+    result == :off
+  } else {
+    result == target or sequencer.lines() == old sequencer.lines()
+  }
+
   if target == state {
     Console.print("The panel is already there.")
     return state
