@@ -1,6 +1,6 @@
 // The board that the panel is wired to, and a simulation of it.
 
-import ./panel { Lines, Step }
+import ./panel { Lines, State, Step }
 
 pub port Board {
   // A step that fails leaves its line as it was.
@@ -22,6 +22,12 @@ pub fn SimulatedBoard.new(take faults: List<Step>) -> SimulatedBoard {
 
 pub SimulatedBoard is Board {
   fn drive(edit self, step: Step) -> Board.drive {
+    claim @lines == if result == :done { (old @lines).after(step) } else { old @lines }
+
+    // A failure uses up one of the faults, so a step that's retried is done in the end.
+    claim (result == :failed) == (old @faults).has(step)
+    claim @faults.size == old @faults.size - if result == :failed { 1 } else { 0 }
+
     if @faults.find(step) is some(index) {
       _ = @faults.remove(index)
       return :failed
@@ -31,7 +37,11 @@ pub SimulatedBoard is Board {
     :done
   }
 
-  fn cut_power(edit self) { @lines = Lines {} }
+  fn cut_power(edit self) {
+    claim @lines == State.off.lines() and @faults == old @faults
+
+    @lines = Lines {}
+  }
 
   fn read_lines(self) -> Lines { @lines }
 }

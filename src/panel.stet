@@ -27,10 +27,30 @@ pub table Step  | delay: Duration | label: Str {
   logic_off     | 30ms            | "logic rail off"
 }
 
+// The code and the other claims all read the table above, so this ties it to the one in README.md.
+claim every step: Step {
+  step.delay == match step {
+    :logic_on => 500ms
+    :analog_on => 10ms
+    :reset_release => 20ms
+    :backlight_on => 120ms
+    :backlight_off => 5ms
+    :reset_assert => 50ms
+    :analog_off => 100ms
+    :logic_off => 30ms
+  }
+}
+
 pub table State.lines(self) -> Lines {
   :off     => Lines {}
   :standby => Lines { logic: true, analog: true, is_reset_released: true }
   :on      => Lines { logic: true, analog: true, is_reset_released: true, backlight: true }
+}
+
+// Off has no line up, standby has all but the backlight, and on has all four.
+claim every state: State {
+  lines = state.lines()
+  is_in_order(lines) and lines.height() == state.height
 }
 
 // Returns none while the panel is between two states.
@@ -41,6 +61,13 @@ pub fn Lines.state(self) -> State? {
 }
 
 pub fn Lines.after(self, step: Step) -> Lines {
+  // Each line is raised by its own step, lowered by its own step, and left alone by the others.
+  claim result.logic == (step == :logic_on or (@logic and step != :logic_off))
+  claim result.analog == (step == :analog_on or (@analog and step != :analog_off))
+  claim result.is_reset_released
+    == (step == :reset_release or (@is_reset_released and step != :reset_assert))
+  claim result.backlight == (step == :backlight_on or (@backlight and step != :backlight_off))
+
   match step {
     :logic_on => Lines { ..self, logic: true }
     :analog_on => Lines { ..self, analog: true }
