@@ -51,6 +51,40 @@ test "a target is planned, driven and reported" with scenarios {
   })
 }
 
+const planned_up: List<Text> = [
+  "  wait 500 ms, logic rail on",
+  "  wait 10 ms, analog rail on",
+  "  wait 20 ms, reset released",
+  "  wait 120 ms, backlight on",
+]
+
+const planned_down: List<Text> = [
+  "  wait 5 ms, backlight off",
+  "  wait 50 ms, reset asserted",
+  "  wait 100 ms, analog rail off",
+  "  wait 30 ms, logic rail off",
+]
+
+test "between any two states, the printed plan is what's then driven" with scenarios {
+  with_machine(() => {
+    for (start, target, plan, events) in [
+      ("off", "standby", planned_up[..3], power_up[..3]),
+      ("off", "on", planned_up[..], power_up[..]),
+      ("standby", "on", planned_up[3..], power_up[3..]),
+      ("on", "standby", planned_down[..1], power_down[..1]),
+      ("on", "off", planned_down[..], power_down[..]),
+      ("standby", "off", planned_down[1..], power_down[1..]),
+    ] {
+      (_, after_title) =
+        output_of("", "{start}\n{target}\n").cut_text("from {start} to {target}:\n")
+      (report, ending) = (after_title else "").cut_text("Reached {target}.")
+      expect ending is not none
+      expect report.cut_text("   time (ms)").0 == plan.join("\n") + "\n"
+      expect events_in(report) == events
+    }
+  })
+}
+
 test "leaving powers the panel down in order" with scenarios {
   with_machine(() => {
     for input in ["on\nquit\non\n", "on\n", " ON \r\non\nstandby\noff"] {

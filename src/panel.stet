@@ -123,6 +123,10 @@ pub fn Lines.next_step(self, goal: State) -> Step? {
   claim if is_in_order(self) { (result is none) == (self == goal.lines()) }
   claim if result is some(step) { @permits(step) }
 
+  claim if is_in_order(self) and result is some(step) {
+    route(self, goal) == [step] + route(@after(step), goal)
+  }
+
   // Each step gets closer.
   claim if result is some(step) {
     (@after(step).height() - goal.height).abs() < (@height() - goal.height).abs()
@@ -133,10 +137,28 @@ pub fn Lines.next_step(self, goal: State) -> Step? {
   none
 }
 
+const power_up: [Step; 4] = [:logic_on, :analog_on, :reset_release, :backlight_on]
+const power_down: [Step; 4] = [:backlight_off, :reset_assert, :analog_off, :logic_off]
+
+// The part of the power-up or the power-down that lies between these lines and the goal.
+pub spec fn route(start: Lines, goal: State) -> [Step] {
+  from = start.height()
+  if from <= goal.height {
+    power_up[from..goal.height]
+  } else {
+    power_down[4 - from..4 - goal.height]
+  }
+}
+
 // Lists the steps that lead from these lines to the goal.
 pub fn plan(start: Lines, goal: State) -> List<Step> {
+  proved require is_in_order(start)
+  claim result == route(start, goal)
+
   var lines = start, steps = List<Step>()
   while lines.next_step(goal) is some(step) {
+    invariant is_in_order(lines) and steps + route(lines, goal) == route(start, goal)
+
     steps.push(step)
     lines = lines.after(step)
   }

@@ -1,9 +1,9 @@
 // Sees a transition through, and asks the operator what to do when one of its steps fails.
 
 import ./board { Board }
-import ./panel { Lines, State, Step }
+import ./panel { Lines, State, Step, route }
 import ./sequencer { Sequencer }
-import ./transition { Outcome, Transition }
+import ./transition { Outcome, Transition, driven, is_undisturbed }
 
 // A step failed on the way to `goal`. Turning around would lead to `other_end`.
 pub data Stall { step: Step, goal: State, other_end: State }
@@ -42,6 +42,11 @@ pub fn run_transition(edit sequencer: Sequencer, origin: State, target: State) -
     :forced_off => sequencer.lines() == Lines {}
   }
 
+  // Unless a step fails or the program is stopped, it takes the direct route to the target.
+  claim if is_undisturbed() {
+    result == :reached(target) and driven() == route(origin.lines(), target)
+  }
+
   // Power is only cut after a yes, and then the timeline and the outcome both say so.
   claim before Board.cut_power { last Operator.confirm_force_off returned :yes }
   claim Board.cut_power.calls.size == if result == :forced_off { 1 } else { 0 }
@@ -49,6 +54,12 @@ pub fn run_transition(edit sequencer: Sequencer, origin: State, target: State) -
 
   var transition = Transition.begin(origin, target)
   while transition.advance(edit sequencer) is some(step) {
+    invariant if is_undisturbed() {
+      Board.drive never called
+        and sequencer.lines() == origin.lines()
+        and not transition.is_rolling_back
+    }
+
     stall = Stall { step, goal: transition.goal(), other_end: transition.other_end() }
     match decide(stall) {
       :retry => {}

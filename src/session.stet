@@ -3,13 +3,14 @@
 import io
 import tasks
 import ./board { Board }
-import ./panel { Lines, State }
+import ./panel { Lines, State, Step }
 import ./questions { Choice }
 import ./recording
 import ./recovery
 import ./replay
 import ./sequencer { Sequencer }
 import ./timeline { Timeline, heading }
+import ./transition { driven, is_undisturbed }
 
 table Action | meaning: Str {
   on         | "everything on"
@@ -38,6 +39,14 @@ fn choose_action(state: State) -> Action {
   Action.all[questions.choose("What next?", choices) else return :quit]
 }
 
+fn plan_row(step: Step) -> Text { "  wait {step.delay.ms()} ms, {step.label}" }
+
+fn print_plan(steps: [Step]) {
+  claim Console.print.calls.map(call => call.args.t) == steps.map(step => plan_row(step))
+
+  for step in steps { Console.print(plan_row(step)) }
+}
+
 // Returns the state that the panel ends in.
 fn move_to(edit sequencer: Sequencer, state: State, target: State) -> State {
   proved require sequencer.lines() == state.lines()
@@ -50,16 +59,19 @@ fn move_to(edit sequencer: Sequencer, state: State, target: State) -> State {
     result == target or sequencer.lines() == old sequencer.lines()
   }
 
+  // A plan is printed first. Unless a step fails or the program is stopped, the board gets just
+  // those steps, in that order, and the panel reaches the target.
+  claim before Board.drive { print_plan returned _ }
+  claim after print_plan(steps) returned _ { not is_undisturbed() or driven() == steps }
+  claim if is_undisturbed() { result == target }
+
   if target == state {
     Console.print("The panel is already there.")
     return state
   }
 
   Console.print("Plan, from {state.name} to {target.name}:")
-  for step in panel.plan(state.lines(), target) {
-    Console.print("  wait {step.delay.ms()} ms, {step.label}")
-  }
-
+  print_plan(panel.plan(state.lines(), target))
   Console.print(heading)
   outcome = recovery.run_transition(edit sequencer, state, target)
   Console.print(match outcome {

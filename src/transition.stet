@@ -1,13 +1,14 @@
 // A move from one state to another. Once it has begun, it has to be brought to an end.
 
 import tasks
-import ./panel { State, Step }
+import ./board { Board }
+import ./panel { State, Step, route }
 import ./sequencer { Sequencer }
 
 pub unique type Transition {
   pub readonly origin: State,
   pub readonly target: State,
-  is_rolling_back: Bool,
+  pub readonly is_rolling_back: Bool,
 } must finish
 
 pub type Outcome = reached(State) | rolled_back(State) | forced_off
@@ -42,16 +43,37 @@ pub fn Transition.head_down(edit self) {
   @is_rolling_back = @origin.height < @target.height
 }
 
+// A signal or a closed output pipe stops the program. Claims can't name std's function.
+fn is_stopping() -> Bool { tasks.is_canceled() }
+
+// The steps that have been sent to the board, in order.
+pub spec fn driven() -> [Step] { Board.drive.calls.map(call => call.args.step) }
+
+// No step has failed, and the program isn't being stopped.
+pub spec fn is_undisturbed() -> Bool {
+  Board.drive never returned :failed and is_stopping never returned true
+}
+
 // Takes steps until the panel reaches the goal, or else returns the step that failed. If the
 // program is being stopped, it heads down.
 pub fn Transition.advance(edit self, edit sequencer: Sequencer) -> Step? {
   claim match result {
     none => sequencer.lines() == @goal().lines()
-    some(step) => sequencer.timeline.latest().event == :failed(step)
+    some(step) =>
+      sequencer.timeline.latest().event == :failed(step) and Board.drive returned :failed
+  }
+
+  claim if is_undisturbed() {
+    result is none and @goal() == old @goal() and driven() == route(old sequencer.lines(), @goal())
   }
 
   loop {
-    if tasks.is_canceled() { @head_down() }
+    invariant if is_undisturbed() {
+      @goal() == old @goal()
+        and driven() + route(sequencer.lines(), @goal()) == route(old sequencer.lines(), @goal())
+    }
+
+    if is_stopping() { @head_down() }
     step = try sequencer.lines().next_step(@goal())
     if not sequencer.attempt(step) { return step }
   }
