@@ -21,10 +21,13 @@
 - A session starts with the panel off, and counts it as having just gone off.
 - A failed attempt and a forced power-off both count as a change, so the next step waits its whole
   delay after them. A forced power-off has no delay of its own, and can't fail.
-- Only `y` or `yes`, in either case, answers the warning. Anything else leaves the power alone.
+- Only `y` or `yes`, in either case, answers the warning. Anything else leaves the power alone,
+  and goes back to the three choices.
 - A rollback keeps the usual order and delays. If one of its steps fails, the same three choices are
   offered, and `back` then heads for the original target again.
 - Esc, Ctrl-C, Ctrl-D and the end of the input are no answer. At the main menu that means `quit`.
+  At the warning and the file's name, which are typed, Esc leaves the question open, and so does
+  Ctrl-D once something has been typed.
 - Turning back from the power-down that `quit` began keeps the session open.
 - SIGINT, SIGTERM, SIGHUP or a closed output pipe powers the panel down in order, with no questions,
   and then ends the program. It's killed if that takes over 5 s, or at a second Ctrl-C.

@@ -4,6 +4,7 @@ import sockets
 import ./board { Board, SimulatedBoard }
 import ./operator { Person }
 import ./panel { Step }
+import ./questions
 import ./recording
 import ./recovery { Operator }
 import ./replay
@@ -23,6 +24,13 @@ claim never uses Board.drive except [Sequencer.attempt]
 claim never uses Board.cut_power except [recovery.run_transition]
 
 fn run_session(faults: List<Step>) -> u8 {
+  // Power is only cut if the latest question was the warning, and its answer was y or yes.
+  claim before SimulatedBoard.cut_power {
+    last questions.ask(question) returned some(answer)
+      and question == "{operator.warning} [y/N]"
+      and questions.spells_yes(answer)
+  }
+
   var sequencer = Sequencer()
   with Board = SimulatedBoard(faults), Operator = Person {} {
     if session.run(edit sequencer) { 0 } else { 1 }

@@ -214,6 +214,45 @@ test "on a terminal, only a yes gets past the warning" with scenarios {
   })
 }
 
+test "on a terminal, a near miss at the warning is a no" with scenarios {
+  with_machine(() => {
+    app = start_command("--fail analog-on", has_terminal: true)
+    near_miss = each("ye", "yes please", "yy", "ny", "okay", "1")
+    for keys in ["on\r", "force\r", "{near_miss}\r", "back\r", "quit\r"] { press(app, keys) }
+    expect app.wait_for_exit(5s) == 0
+    expect screen(app).contains("may damage the panel.\nForce the power off? [y/N] {near_miss}\n")
+    expect events_in(screen(app))
+      == ["logic rail on", "FAILED: analog rail on", "logic rail off [off]"]
+  })
+}
+
+test "on a terminal, Esc, Ctrl-C and Ctrl-D don't answer the warning" with scenarios {
+  with_machine(() => {
+    app = start_command("--fail analog-on", has_terminal: true)
+    for keys in ["on\r", "force\r"] { press(app, keys) }
+
+    // Esc leaves a typed question open, and Ctrl-C throws away what was typed.
+    for keys in each("\u{1b},\r", "yes,\u{3}", "\u{4}").split(',') { press(app, keys) }
+    for keys in ["back\r", "quit\r"] { press(app, keys) }
+    expect app.wait_for_exit(5s) == 0
+    expect events_in(screen(app))
+      == ["logic rail on", "FAILED: analog rail on", "logic rail off [off]"]
+  })
+}
+
+test "y and yes get past the warning in either case, on a terminal or not" with scenarios {
+  with_machine(() => {
+    has_terminal = each(false, true)
+    app = start_command("--fail analog-on", has_terminal: has_terminal)
+    for answer in ["on", "force", each("y", "Y", "yes", " YeS "), "quit"] {
+      press(app, if has_terminal { "{answer}\r" } else { "{answer}\n" })
+    }
+
+    expect app.wait_for_exit(5s) == 0
+    expect app.stdout().contains("Power was FORCED off.")
+  })
+}
+
 test "a signal during a power-up rolls it back, with every delay kept" with scenarios {
   with_machine(() => {
     app = start_command("--fail analog-off")

@@ -4,7 +4,7 @@ import ./questions { Choice }
 import ./recovery { Operator, Stall }
 
 // It's part of the question, so that it's still seen when the output is redirected.
-const warning = """
+pub const warning = """
   WARNING: a forced power-off drops every line at once.
   It skips the ordered teardown and its delays, and may damage the panel.
   Force the power off?

@@ -41,29 +41,23 @@ fn choose_by_word(question: Str, choices: [Choice]) -> Size? {
   }
 }
 
+// prompt.confirm has its own idea of a yes, so this reads a line, on a terminal too.
 pub fn confirm(question: Str) -> Bool {
-  confirm_on_terminal(question) catch e {
-    match e {
-      NoTerminal(_) => confirm_by_word(question)
-      Interrupted(_) => false
-      system.FsError(reason) => {
-        report_unreadable("{reason}")
-        false
-      }
-    }
+  claim ask.calls.size == 1
+  claim any ask(asked) returned answer {
+    asked == "{question} [y/N]" and result == (answer is some(typed) and spells_yes(typed))
   }
+
+  ask("{question} [y/N]") is some(answer) and is_yes(answer)
 }
 
-fn confirm_on_terminal(question: Str) -> Bool {
-  terminal.prompt(screen => with ScreenIo = screen { prompt.confirm(question, false) })
-}
-
-fn confirm_by_word(question: Str) -> Bool {
-  Console.print("{question} [y/N]")
-  read_answer() is some(answer) and is_yes(answer)
+pub spec fn spells_yes(answer: [u8]) -> Bool {
+  answer is ['y' | 'Y'] | ['y' | 'Y', 'e' | 'E', 's' | 'S']
 }
 
 fn is_yes(answer: Str) -> Bool {
+  claim result == spells_yes(answer)
+
   answer.equals_no_case_ascii("y") or answer.equals_no_case_ascii("yes")
 }
 
@@ -92,6 +86,7 @@ pub fn ask(question: Str) -> Text? {
 
 fn ask_on_terminal(question: Str) -> Text? {
   var input = prompt.Input.new("{question} ", [])
+  input.drops_stray_enter = true
   match terminal.prompt(screen => with ScreenIo = screen { input.read() }) {
     :text(typed) => typed
     :interrupted | :eof => none
