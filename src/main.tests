@@ -1,4 +1,5 @@
 // These tests run the real main on a simulated machine.
+import sim
 import tasks
 import extra/tui
 import server/scenarios {
@@ -284,6 +285,57 @@ test "a signal at any question powers the panel down" with scenarios {
     expect app.wait_for_exit(4s) == 143
     output = if has_terminal { screen(app) } else { app.stdout() }
     expect events_in(output) == power_up + ["FAILED: backlight off"] + power_down
+  })
+}
+
+test "a signal during a replay or at the file's name powers the panel down" with scenarios {
+  with_machine(() => {
+    has_terminal = each(false, true)
+    app = start_command("", has_terminal: has_terminal)
+    for answer in ["on", each("replay", "save")] {
+      press(app, if has_terminal { "{answer}\r" } else { "{answer}\n" })
+    }
+
+    _ = tasks.sleep(100ms)
+    app.signal(:term)
+    expect app.wait_for_exit(4s) == 143
+    expect events_in(if has_terminal { screen(app) } else { app.stdout() }) == power_up + power_down
+  })
+}
+
+// Nothing can be read from a closed pipe, so these tests know the steps by how long they take.
+fn expect_pipe_exit_after(app: HostProcess, time: Duration) {
+  began = Clock.monotonic()
+  expect app.wait_for_exit(5s) == 141
+  expect Clock.monotonic() - began == time
+  expect app.stderr() == ""
+}
+
+test "a pipe that's closed during a power-up rolls it back, with every delay kept" with scenarios {
+  with_machine(() => {
+    // The last step fails once, which shows that it's tried, and retried with no question.
+    app = start_command("--fail logic-off")
+    app.type_text("on\nforce\nyes\n")
+    _ = tasks.sleep(505ms)
+    app.close_output()
+
+    // The analog rail's row finds the pipe closed. That stops the program during its next wait, so
+    // reset is still released before the panel comes down.
+    expect_pipe_exit_after(app, 5ms + 20ms + 50ms + 100ms + 30ms + 30ms)
+  })
+}
+
+test "a pipe that's closed at the menu powers the panel down at the next print" with scenarios {
+  with_machine(() => {
+    sim.set_max_delay(0ms)
+    app = start_command("--fail backlight-off --fail logic-off")
+    app.type_text("on\n")
+    _ = tasks.sleep(2s)
+    app.close_output()
+    app.type_text("{each("on", "standby", "off", "replay", "save", "nonsense")}\n")
+
+    // The first attempt's delay has already passed.
+    expect_pipe_exit_after(app, 5ms + 50ms + 100ms + 30ms + 30ms)
   })
 }
 

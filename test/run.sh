@@ -53,6 +53,21 @@ wait "$program" || code=$?
 [ "$code" = 143 ]
 rows stopped | cut -c 28- | diff events -
 
+# A closed pipe powers the panel down too. Nothing more can be read, so the power-down is known by
+# its length: after 650 ms of power-up, a last step that fails 40 times takes 1,200 ms more.
+mkfifo piped_answers piped_output
+began=$(date +%s%N)
+"$PROGRAM" $(seq 40 | sed 's/.*/--fail logic-off/') < piped_answers > piped_output &
+program=$!
+exec 3> piped_answers
+echo on >&3
+grep -q 'Panel: on' piped_output
+(trap '' PIPE; echo on >&3) || true  # The program may have found the closed pipe already.
+code=0
+wait "$program" || code=$?
+[ "$code" = 141 ]
+[ $(($(date +%s%N) - began)) -ge 1850000000 ]
+
 # A long file is checked to its last event, which is out of order.
 awk 'BEGIN {
   printf "{\"events\":["
