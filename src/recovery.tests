@@ -1,3 +1,5 @@
+import sim
+import tasks
 import ./board { SimulatedBoard }
 import ./timeline { Event }
 
@@ -112,7 +114,14 @@ test "anything but a yes goes back to the choice" with Board = SimulatedBoard([:
 }
 
 // The spec's rules, written without the sequencer's code.
-type FragileBoard { outcomes: List<Bool>, raised: List<Text> = [], changed_at: MonotonicTime }
+// Its calls take their outcomes, and how long they're busy, from the ends of the two lists.
+type FragileBoard {
+  outcomes: List<Bool>,
+  busy_ms: List<u8>,
+  changed_at: MonotonicTime,
+  raised: List<Text> = [],
+  changes: List<(MonotonicTime, Event)> = [],
+}
 
 table wiring(step: Step) -> (Str, Bool, Duration) {
   :logic_on      => ("logic", true, 500ms)
@@ -127,20 +136,31 @@ table wiring(step: Step) -> (Str, Bool, Duration) {
 
 const power_up_order: List<Text> = ["logic", "analog", "reset", "backlight"]
 
+// A change lasts until the board answers, whether or not it worked.
+fn FragileBoard.change(edit self, event: Event) {
+  Sim.delay(Int(@busy_ms.pop() else 0))
+  @changed_at = Clock.monotonic()
+  @changes.push((@changed_at, event))
+}
+
 FragileBoard is Board {
   fn drive(edit self, step: Step) -> Board.drive {
     (line, is_up, delay) = wiring(step)
     expect Clock.monotonic() - @changed_at >= delay
     expect line == if is_up { power_up_order[@raised.size] } else { @raised[@raised.size - 1] }
-    if @outcomes.pop() == false { return :failed }
+    if @outcomes.pop() == false {
+      @change(:failed(step))
+      return :failed
+    }
+
     if is_up { @raised.push(line) } else { _ = @raised.pop() }
-    @changed_at = Clock.monotonic()
+    @change(:done(step))
     :done
   }
 
   fn cut_power(edit self) {
     @raised = []
-    @changed_at = Clock.monotonic()
+    @change(:forced_off)
   }
 
   fn read_lines(self) -> Lines {
@@ -153,22 +173,64 @@ FragileBoard is Board {
   }
 }
 
+test "a delay counts from the end of a slow step, a slow failure or a slow cut of power"
+    with Board = FragileBoard {
+      outcomes: [true, false, false, true].reversed(),
+      busy_ms: [u8(200), 40, 3, 70].reversed(),
+      changed_at: Clock.monotonic(),
+    } {
+  Operator.choose_recovery.answer_next(:retry)
+  Operator.choose_recovery.answer_next(:force_off)
+  Operator.confirm_force_off.answer_next(:yes)
+  var sequencer = Sequencer()
+  expect run_transition(edit sequencer, :off, :on) == :forced_off
+  expect sequencer.attempt(:logic_on)
+  expect events(sequencer)
+    == [:done(:logic_on), :failed(:analog_on), :failed(:analog_on), :forced_off, :done(:logic_on)]
+  expect List.filled_by(5, index => sequencer.timeline.gap_before(index).ms())
+    == [500 + 200, 10 + 40, 10 + 3, 70, 500]
+}
+
 test "whatever fails and whatever the answers, the panel is unharmed and ends in a state" (
   targets: List<State>,
   outcomes: List<Bool>,
+  busy_ms: List<u8>,
   choices: List<Operator.choose_recovery>,
   confirmations: List<Operator.confirm_force_off>,
-) with Board = FragileBoard { outcomes, changed_at: Clock.monotonic() } {
+) with Board = FragileBoard { outcomes, busy_ms, changed_at: Clock.monotonic() } {
   for choice in choices { Operator.choose_recovery.answer_next(choice) }
   for answer in confirmations { Operator.confirm_force_off.answer_next(answer) }
 
+  began = Clock.monotonic()
   var sequencer = Sequencer(), state = State.off
   for target in targets {
     state = run_transition(edit sequencer, state, target).state()
     expect Board.read_lines() == state.lines()
   }
 
+  expect sequencer.timeline.entries.map(entry => (began + entry.at, entry.event)) == Board.changes
+
   yeses = Operator.confirm_force_off.calls.count(call => call.result == :yes)
   expect Board.cut_power.calls.size == yeses
   expect events(sequencer).count(event => event == :forced_off) == yeses
+}
+
+type StopMs = Int where 0 <= it <= 2000
+
+test "stopped at any moment, a transition keeps its delays and ends in a state" (
+  start: State,
+  target: State,
+  stop_ms: StopMs,
+  outcomes: List<Bool>,
+  busy_ms: List<u8>,
+) with Board = FragileBoard { outcomes, busy_ms, changed_at: Clock.monotonic() } {
+  var sequencer = Sequencer()
+  origin = run_transition(edit sequencer, :off, start).state()
+  end = tasks.cancel_when(
+    () => run_transition(edit sequencer, origin, target).state(),
+    () => { _ = tasks.sleep(stop_ms * 1ms) },
+  )
+
+  expect end == origin or end == target
+  expect Board.read_lines() == end.lines()
 }
