@@ -23,7 +23,13 @@ Options is cli.Cli { faults as "--fail STEP" }
 claim never uses Board.drive except [Sequencer.attempt]
 claim never uses Board.cut_power except [recovery.run_transition]
 
+// Nothing is recorded unless the board was told to do it.
+claim never uses Sequencer.record except [Sequencer.attempt, Sequencer.force_off]
+
 fn run_session(faults: List<Step>) -> u8 {
+  // One timeline covers the whole session.
+  claim Sequencer.new.calls.size == 1
+
   // Power is only cut if the latest question was the warning, and its answer was y or yes.
   claim before SimulatedBoard.cut_power {
     last questions.ask(question) returned some(answer)

@@ -5,7 +5,12 @@ import ./board { Board }
 import ./panel { Lines, Step }
 import ./timeline { Event, Timeline }
 
-pub type Sequencer { started: MonotonicTime, pub readonly timeline: Timeline }
+// It can't be copied, since a copy's timeline would miss what the other did to the board.
+pub unique type Sequencer { started: MonotonicTime, pub readonly timeline: Timeline }
+  // Times always count from the same moment, and no entry is changed or lost.
+  claim every method {
+    @started == old @started and (old @timeline).entries.is_prefix_of(@timeline.entries)
+  }
 
 // The panel has to be off.
 pub fn Sequencer.new() -> Sequencer {
@@ -74,6 +79,10 @@ pub fn Sequencer.force_off(edit self) {
   claim Board.cut_power.calls.size == 1
   claim @timeline.entries == old @timeline.entries + [@timeline.latest()]
   claim @timeline.latest().event == :forced_off and @lines() == Lines {}
+
+  // The rails' time to drain counts from after the board has cut the power.
+  claim after Board.cut_power returned _ { Clock.monotonic called }
+  claim last Clock.monotonic returned now and @timeline.latest().at == now - old @started
 
   Board.cut_power()
   @record(@wait_out(0s), :forced_off)
