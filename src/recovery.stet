@@ -3,7 +3,7 @@
 import ./board { Board }
 import ./panel { Lines, State, Step, route }
 import ./sequencer { Sequencer }
-import ./transition { Outcome, Transition, driven, is_undisturbed }
+import ./transition { Outcome, Transition, driven, failures, is_undisturbed }
 
 // A step failed on the way to `goal`. Turning around would lead to `other_end`.
 pub data Stall { step: Step, goal: State, other_end: State }
@@ -20,6 +20,13 @@ type Decision = retry | turn_around | head_down | force_off
 // A no to the warning goes back to the choice, and leaves the panel alone.
 fn decide(stall: Stall) -> Decision {
   claim if result == :force_off { last Operator.confirm_force_off returned :yes }
+
+  // It only asks again if the operator chose to force, and then didn't say yes.
+  claim before Operator.choose_recovery {
+    Operator.choose_recovery never called
+      or (last Operator.choose_recovery returned :force_off
+        and Operator.confirm_force_off never returned :yes)
+  }
 
   loop {
     match Operator.choose_recovery(stall) {
@@ -47,6 +54,9 @@ pub fn run_transition(edit sequencer: Sequencer, origin: State, target: State) -
     result == :reached(target) and driven() == route(origin.lines(), target)
   }
 
+  // Only failures can keep it going: it makes at most 8 attempts, and 8 more after each failure.
+  claim before Board.drive { Board.drive.calls.size < 8 * (failures() + 1) }
+
   // Power is only cut after a yes, and then the timeline and the outcome both say so.
   claim before Board.cut_power { last Operator.confirm_force_off returned :yes }
   claim Board.cut_power.calls.size == if result == :forced_off { 1 } else { 0 }
@@ -54,6 +64,7 @@ pub fn run_transition(edit sequencer: Sequencer, origin: State, target: State) -
 
   var transition = Transition.begin(origin, target)
   while transition.advance(edit sequencer) is some(step) {
+    invariant Board.drive.calls.size <= 8 * failures()
     invariant if is_undisturbed() {
       Board.drive never called
         and sequencer.lines() == origin.lines()

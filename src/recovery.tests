@@ -234,3 +234,15 @@ test "stopped at any moment, a transition keeps its delays and ends in a state" 
   expect end == origin or end == target
   expect Board.read_lines() == end.lines()
 }
+
+test "stopped during its last step, a power-up comes all the way down"
+    with Board = SimulatedBoard([]) {
+  var sequencer = Sequencer()
+  outcome = tasks.cancel_when(
+    () => run_transition(edit sequencer, :off, :on),
+    () => { _ = tasks.sleep(600ms) },
+  )
+
+  expect outcome == :rolled_back(:off)
+  expect Board.drive.calls.size == 8
+}

@@ -2,7 +2,7 @@
 
 import tasks
 import ./board { Board }
-import ./panel { State, Step, route }
+import ./panel { Lines, State, Step, route }
 import ./sequencer { Sequencer }
 
 pub unique type Transition {
@@ -54,9 +54,19 @@ pub spec fn is_undisturbed() -> Bool {
   Board.drive never returned :failed and is_stopping never returned true
 }
 
+// How many attempts have failed.
+pub spec fn failures() -> Int { Board.drive.calls.count(call => call.result == :failed) }
+
+// On the way up, this allows for being stopped at the top and coming back down.
+spec fn Transition.most_steps_left(self, lines: Lines) -> Int {
+  lower = if @origin.height < @target.height { @origin } else { @target }
+  route(lines, @goal()).size + @goal().height - lower.height
+}
+
 // Takes steps until the panel reaches the goal, or else returns the step that failed. If the
 // program is being stopped, it heads down.
 pub fn Transition.advance(edit self, edit sequencer: Sequencer) -> Step? {
+  claim @origin == old @origin and @target == old @target
   claim match result {
     none => sequencer.lines() == @goal().lines()
     some(step) =>
@@ -64,12 +74,19 @@ pub fn Transition.advance(edit self, edit sequencer: Sequencer) -> Step? {
   }
 
   claim if is_undisturbed() {
-    result is none and @goal() == old @goal() and driven() == route(old sequencer.lines(), @goal())
+    result is none
+      and @is_rolling_back == old @is_rolling_back
+      and driven() == route(old sequencer.lines(), @goal())
   }
 
+  // It stops at the first failure, and within 8 steps: all the way up, and then all the way down.
+  claim before Board.drive { Board.drive.calls.size < 8 and failures() == 0 }
+  claim Board.drive.calls.size <= 8 and failures() == if result is none { 0 } else { 1 }
+
   loop {
+    invariant failures() == 0 and Board.drive.calls.size + @most_steps_left(sequencer.lines()) <= 8
     invariant if is_undisturbed() {
-      @goal() == old @goal()
+      @is_rolling_back == old @is_rolling_back
         and driven() + route(sequencer.lines(), @goal()) == route(old sequencer.lines(), @goal())
     }
 
