@@ -1,7 +1,7 @@
 // A timeline as a JSON file.
 
 import json { Json }
-import ./timeline { Event, Refusal, Timeline }
+import ./timeline { Entry, Event, Refusal, Timeline }
 
 data Recording { events: List<Recorded> }
 data Recorded { at_micros: Int, event: Event }
@@ -20,18 +20,43 @@ Impossible is Shown {
   }
 }
 
-pub fn encode(timeline: Timeline) -> Text {
+// The recording has each of the timeline's events, with its time, and nothing else.
+spec fn Recording.matches(self, timeline: Timeline) -> Bool {
+  @events.size == timeline.entries.size
+    and every i, entry in timeline.entries { @events[i].matches(entry) }
+}
+
+spec fn Recorded.matches(self, entry: Entry) -> Bool {
+  @at_micros == entry.at.micros() and @event == entry.event
+}
+
+fn Recording.of(timeline: Timeline) -> Recording {
+  claim result.matches(timeline)
+
   events =
     timeline.entries.map(entry => Recorded { at_micros: entry.at.micros(), event: entry.event })
-  json.encode(Recording { events }) + "\n"
+  Recording { events }
 }
 
 // Anyone may have edited the file, so each event is checked against the panel's rules.
-pub fn decode(contents: [u8]) -> Timeline {
-  claim if succeeds { result.lines().state() is not none }
+fn Recording.checked_timeline(self) -> Timeline {
+  claim if succeeds { @matches(result) and result.lines().state() is not none }
+
+  // Whatever a session could have saved is accepted.
+  claim every saved: Timeline {
+    if @matches(saved) and saved.lines().state() is not none {
+      succeeds and result.entries == saved.entries
+    }
+  }
 
   var timeline = Timeline()
-  for index, recorded in json.decode<Recording>(contents).events {
+  for index, recorded in @events {
+    invariant timeline.entries.size == index
+    invariant every i, entry in timeline.entries { @events[i].matches(entry) }
+    invariant every saved: Timeline {
+      if @matches(saved) { timeline.entries == saved.entries[..index] }
+    }
+
     number = index + 1
     at = Duration.checked_from_micros(recorded.at_micros) else fail Impossible.bad_time(number)
     if timeline.refuses(at, recorded.event) is some(refusal) {
@@ -43,4 +68,19 @@ pub fn decode(contents: [u8]) -> Timeline {
 
   if timeline.lines().state() is none { fail Impossible.ends_partway }
   timeline
+}
+
+pub fn encode(timeline: Timeline) -> Text { json.encode(Recording.of(timeline)) + "\n" }
+
+pub fn decode(contents: [u8]) -> Timeline {
+  claim if succeeds { result.lines().state() is not none }
+
+  json.decode<Recording>(contents).checked_timeline()
+}
+
+// A timeline that ends in a state reads back the same, with any failures and forced power-offs.
+pub proof fn reads_back(timeline: Timeline) {
+  require timeline.lines().state() is not none
+
+  claim decode(encode(timeline)).entries == timeline.entries
 }

@@ -15,12 +15,35 @@ test "a file keeps each event's time, and marks a forced power-off" {
   expect decode(encode(timeline)).entries == timeline.entries
 }
 
-test "any timeline reads back the same" (moves: List<(State, u32)>) {
-  var timeline = Timeline()
-  for (goal, extra_micros) in moves {
-    while timeline.lines().next_step(goal) is some(step) {
-      timeline.add(timeline.latest().at + step.delay + Int(extra_micros) * 1us, :done(step))
+// What can happen on the way to a goal.
+type Move = reach(State) | step_toward(State) | fail_toward(State) | force_toward(State)
+
+fn Timeline.add_after(edit self, gap: Duration, event: Event) { @add(@latest().at + gap, event) }
+
+fn Timeline.make(edit self, move: Move, extra: Duration) {
+  match move {
+    :reach(goal) => while @lines().next_step(goal) is some(step) {
+      @add_after(step.delay + extra, :done(step))
     }
+    :step_toward(goal) => if @lines().next_step(goal) is some(step) {
+      @add_after(step.delay + extra, :done(step))
+    }
+    :fail_toward(goal) | :force_toward(goal) => if @lines().next_step(goal) is some(step) {
+      @add_after(step.delay + extra, :failed(step))
+      if move is :force_toward(_) { @add_after(extra, :forced_off) }
+    }
+  }
+}
+
+test "any timeline reads back the same, with its failures and forced power-offs" (
+  moves: List<(Move, u32)>,
+  end: State,
+) {
+  var timeline = Timeline()
+  for (move, extra_micros) in moves { timeline.make(move, Int(extra_micros) * 1us) }
+  if timeline.lines().state() is none {
+    expect decode(encode(timeline)) fails Impossible.ends_partway
+    timeline.make(:reach(end), 0s)
   }
 
   expect decode(encode(timeline)).entries == timeline.entries

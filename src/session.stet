@@ -85,6 +85,11 @@ fn move_to(edit sequencer: Sequencer, state: State, target: State) -> State {
 
 // Returns whether it was saved.
 fn save(timeline: Timeline) -> Bool {
+  // Only a timeline that ends in a state can be read back.
+  proved require timeline.lines().state() is not none
+  claim before io.save_new(_, contents) { contents == recording.encode(timeline).bytes }
+  claim result == io.save_new returned _
+
   name = questions.ask("Name for the new file, in this folder:") else {
     Console.print("Nothing was saved.")
     return false
