@@ -1,3 +1,6 @@
+// A crash could leave the panel between two states.
+must only panic explicitly
+
 import cli
 import io
 import sockets

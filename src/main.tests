@@ -368,6 +368,16 @@ test "on a terminal, the file's name is typed at a prompt" with scenarios {
   })
 }
 
+test "on a terminal, Ctrl-C or Ctrl-D at the file's name saves nothing" with scenarios {
+  with_machine(() => {
+    app = start_command("", has_terminal: true)
+    for keys in ["save\r", each("run.json\u{3}", "\u{4}"), "quit\r"] { press(app, keys) }
+    expect app.wait_for_exit(5s) == 1
+    expect screen(app).contains("Nothing was saved.")
+    expect read_file("run.json") is none
+  })
+}
+
 test "a save never replaces a file or leaves the folder, and can be tried again" with scenarios {
   with_machine(() => {
     write_file("notes.txt", "mine")

@@ -1,12 +1,15 @@
 // Plays a timeline back. It only prints, and never touches the board.
 
 import tasks
+import ./board { Board }
 import ./timeline { Timeline, heading }
 
 // Every delay is shorter than this, so only the operator's own pauses are cut short.
 const longest_pause = 1s
 
 pub fn play(timeline: Timeline) {
+  claim never uses Board
+
   if timeline.entries.is_empty() { return Console.print("The timeline is empty.") }
 
   Console.print(heading)
