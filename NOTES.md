@@ -21,6 +21,7 @@
 - A session starts with the panel off, and counts it as having just gone off.
 - A failed attempt and a forced power-off both count as a change, so the next step waits its whole
   delay after them. A forced power-off has no delay of its own, and can't fail.
+- A delay counts from when the board finished the change before it, however long that took.
 - Only `y` or `yes`, in either case, answers the warning. Anything else leaves the power alone,
   and goes back to the three choices.
 - A rollback keeps the usual order and delays. If one of its steps fails, the same three choices are

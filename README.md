@@ -36,22 +36,42 @@ The replay looks like this. Times come from the real clock, so they vary a littl
 
 ## What's proved
 
-These hold whichever steps fail and whatever you answer. They assume that the board does what it
-reports, and that a failed step leaves its line as it was.
+These hold whichever steps fail and whatever you answer. They're about what's sent to the board and
+what it answers, so they assume that it does what it reports, and that a failed step leaves its
+line as it was. The simulated board is proved to. They also trust the clock and Stet's libraries.
 
 - The backlight is never on unless both rails are up and reset was released at least 120 ms earlier.
 - Lines only come up in the order above and go down in its reverse, unless power is forced off.
-- No step is sent to the board until its delay has passed since the change before it. Apart from
-  the backlight's 120 ms, that the delays are the numbers in the table is only tested.
-- A transition that ends has reached its target, gone back to where it began, or been forced off,
-  and a session that ends without being killed leaves the panel off. That they do end is only tested.
-- Power is only forced off when a step has failed and the latest warning in that transition got a
-  yes, and the timeline then records it as forced. Which typed answers count as a yes is only tested.
-- A timeline that's loaded from a file keeps the same order and delays, or it's refused.
+- No step is sent to the board until its delay in the table has passed. That counts from when the
+  board finished the change before it, even if that was a failed attempt or a forced power-off.
+- A plan is printed before any step is driven. Unless a step fails or the program is stopped, the
+  board gets just those steps, in that order, and the panel reaches the target. The wording of the
+  plan's rows is only tested.
+- A transition that ends has reached its target, put the lines back as they stood when it began, or
+  been forced off. A session that ends without being killed leaves the panel off.
+- A transition makes at most 8 attempts, and 8 more after each one that fails, and each failure of
+  the simulated board uses up one of its faults. A question about a failure is only put again when
+  you chose `force` and didn't say yes. That each wait for a delay or an answer ends is only tested.
+- Power is only forced off when a step has failed, the latest typed question in that transition was
+  the warning, and its answer was `y` or `yes`, in either case. The timeline then records it as
+  forced. Showing the warning and reading the answer from the keyboard or a pipe are only tested.
+- A session has one timeline. It gains one entry for each attempt and each forced power-off, and
+  nothing else, and no entry is changed or lost.
+- `save` reports success only if it wrote the timeline that it was given, and what it writes reads
+  back with the same events and times. A timeline that's loaded from any other file keeps the
+  panel's order and delays and ends in a state, or it's refused. A replay never touches the board.
+- The program's own code can't crash at an index, an overflow or a broken precondition.
+
+One thing is checked at run time: the program stops with a panic if the sleep for a delay is ever
+cut short, which Stet's library says can't happen.
 
 ## What's only tested
 
-The simulated board, the menus, the printed plan and rows, that a saved timeline reads back the
-same, and powering down at a signal or at the end of the input. Generated faults and answers are
-also run against a separate model of the panel, which fails the test at any step that's early or
-out of order.
+- The menus, and that each choice does what it says, including `retry`, `back` and no answer.
+- The printed rows and messages, the pace of a replay, and that a save never replaces a file.
+- Powering down at a signal, at a closed output pipe or at the end of the input. Nothing can be read
+  from a closed pipe, so there the tests know the steps only by how long they take.
+- Generated faults, answers, slow steps and stops are also run against a separate model of the
+  panel, which fails the test at any step that's early or out of order.
+
+Nothing covers a program that's killed, or that runs out of memory. It leaves the panel as it stood.

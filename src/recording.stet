@@ -52,6 +52,8 @@ fn Recording.checked_timeline(self) -> Timeline {
   var timeline = Timeline()
   for index, recorded in @events {
     invariant timeline.entries.size == index
+
+    // The timeline holds the events so far, and so is the start of any that was saved as these.
     invariant every i, entry in timeline.entries { @events[i].matches(entry) }
     invariant every saved: Timeline {
       if @matches(saved) { timeline.entries == saved.entries[..index] }
