@@ -50,16 +50,17 @@ line as it was. The simulated board is proved to. They also trust the clock and 
 - A transition that ends has reached its target, put the lines back as they stood when it began, or
   been forced off. A session that ends without being killed leaves the panel off.
 - A transition makes at most 8 attempts, and 8 more after each one that fails, and each failure of
-  the simulated board uses up one of its faults. A question about a failure is only put again when
-  you chose `force` and didn't say yes. That each wait for a delay or an answer ends is only tested.
+  the simulated board uses up one of its faults. Once you've picked one of a failure's three
+  choices, they're only offered again if it was `force` and you didn't say yes. That each wait for a
+  delay or an answer ends is only tested.
 - Power is only forced off when a step has failed, the latest typed question in that transition was
   the warning, and its answer was `y` or `yes`, in either case. The timeline then records it as
   forced. Showing the warning and reading the answer from the keyboard or a pipe are only tested.
 - A session has one timeline. It gains one entry for each attempt and each forced power-off, and
   nothing else, and no entry is changed or lost.
-- `save` reports success only if it wrote the timeline that it was given, and what it writes reads
-  back with the same events and times. A timeline that's loaded from any other file keeps the
-  panel's order and delays and ends in a state, or it's refused. A replay never touches the board.
+- A saved timeline reads back with the same events and times, including failures and forced
+  power-offs. A timeline that's loaded from any other file keeps the panel's order and delays and
+  ends in a state, or it's refused. A replay never touches the board.
 - The program's own code can't crash at an index, an overflow or a broken precondition.
 
 One thing is checked at run time: the program stops with a panic if the sleep for a delay is ever

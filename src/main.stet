@@ -13,6 +13,7 @@ import ./recovery { Operator }
 import ./replay
 import ./sequencer { Sequencer }
 import ./session
+import ./timeline { Timeline }
 
 // Steps a simulated display panel through off, standby and on.
 data Options {
@@ -26,8 +27,12 @@ Options is cli.Cli { faults as "--fail STEP" }
 claim never uses Board.drive except [Sequencer.attempt]
 claim never uses Board.cut_power except [recovery.run_transition]
 
-// Nothing is recorded unless the board was told to do it.
-claim never uses Sequencer.record except [Sequencer.attempt, Sequencer.force_off]
+// Every step belongs to a transition, and every transition to a plan that was printed.
+claim never uses Sequencer.attempt except [recovery.run_transition]
+claim never uses recovery.run_transition except [session.move_to]
+
+// Nothing is recorded unless the board was told to do it, or it's read from a file.
+claim never uses Timeline.add except [Sequencer.attempt, Sequencer.force_off, recording.decode]
 
 fn run_session(faults: List<Step>) -> u8 {
   // One timeline covers the whole session.
