@@ -272,6 +272,17 @@ test "a signal during a power-up rolls it back, with every delay kept" with scen
   })
 }
 
+test "SIGQUIT during a power-down lets it finish" with scenarios {
+  with_machine(() => {
+    app = start_command("")
+    app.type_text("on\noff\n")
+    _ = tasks.sleep(750ms)
+    app.signal(:quit)
+    expect app.wait_for_exit(4s) == 131
+    expect events_in(app.stdout()) == power_up + power_down
+  })
+}
+
 test "a signal at any question powers the panel down" with scenarios {
   with_machine(() => {
     has_terminal = each(false, true)
