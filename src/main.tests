@@ -1,10 +1,12 @@
 // These tests run the real main on a simulated machine.
 import sim
 import tasks
+import unix { SignalKind }
 import extra/tui
 import server/scenarios {
   HostProcess, becomes_true, read_file, write_file, run_command, start_command,
 }
+import ./panel { State }
 
 fn with_machine(scene: fn()) { scenarios.run(main, autostart: false, scene) }
 
@@ -311,6 +313,39 @@ test "a signal during a replay or at the file's name powers the panel down" with
     app.signal(:term)
     expect app.wait_for_exit(4s) == 143
     expect events_in(if has_terminal { screen(app) } else { app.stdout() }) == power_up + power_down
+  })
+}
+
+// Every signal that asks a program to stop, as opposed to killing it.
+const stop_signals: List<SignalKind> = [:int, :term, :hup, :quit, :xcpu]
+
+type StopMs = Int where 1 <= it <= 2000
+type FewFaults = List<Step> where it.size <= 6
+
+fn fault_options(faults: [Step]) -> Text {
+  faults.map(step => "--fail {step.name.replace("_", "-")}").join(" ")
+}
+
+// The last change that the output shows left every line down, or nothing was changed.
+fn ends_off(output: Str) -> Bool {
+  changes = events_in(output).filter(event => not event.starts_with("FAILED"))
+  changes.last() is not some(change) or change.ends_with("[off]")
+}
+
+test "whenever and however it's asked to stop, the program leaves the panel off" (
+  faults: FewFaults,
+  targets: List<State>,
+  stop_ms: StopMs,
+) with scenarios {
+  with_machine(() => {
+    for signal in stop_signals {
+      app = start_command(fault_options(faults))
+      for target in targets { app.type_text("{target.name}\n") }
+      _ = tasks.sleep(stop_ms * 1ms)
+      app.signal(signal)
+      expect app.wait_for_exit(4s) == 128 + signal.number
+      expect ends_off(app.stdout())
+    }
   })
 }
 
