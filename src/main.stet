@@ -66,7 +66,7 @@ fn main() -> u8 {
 
   // A signal cancels the session, which then powers the panel down before the program ends.
   (code, received) =
-    sockets.until_signal([:int, :term, :hup], 5s, () => run_session(options.faults))
+    sockets.until_signal([:int, :term, :hup, :quit, :xcpu], 5s, () => run_session(options.faults))
   if received is some(signal) { Signals.exit_with_signal(signal) }
   code
 }

@@ -294,8 +294,9 @@ test "a signal at any question powers the panel down" with scenarios {
     }
 
     _ = tasks.sleep(2s)
-    app.signal(:term)
-    expect app.wait_for_exit(4s) == 143
+    signal = each(stop_signals)
+    app.signal(signal)
+    expect app.wait_for_exit(4s) == 128 + signal.number
     output = if has_terminal { screen(app) } else { app.stdout() }
     expect events_in(output) == power_up + ["FAILED: backlight off"] + power_down
   })
