@@ -274,6 +274,17 @@ test "a signal during a power-up rolls it back, with every delay kept" with scen
   })
 }
 
+test "Ctrl-C during the backlight's delay leaves it off" with scenarios {
+  with_machine(() => {
+    app = start_command("")
+    app.type_text("on\n")
+    _ = tasks.sleep(600ms)
+    app.signal(:int)
+    expect app.wait_for_exit(4s) == 130
+    expect events_in(app.stdout()) == power_up[..3] + power_down[1..]
+  })
+}
+
 test "SIGQUIT during a power-down lets it finish" with scenarios {
   with_machine(() => {
     app = start_command("")
