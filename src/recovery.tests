@@ -147,6 +147,7 @@ FragileBoard is Board {
   fn drive(edit self, step: Step) -> Board.drive {
     (line, is_up, delay) = wiring(step)
     expect Clock.monotonic() - @changed_at >= delay
+    expect not (is_up and tasks.is_canceled())
     expect line == if is_up { power_up_order[@raised.size] } else { @raised[@raised.size - 1] }
     if @outcomes.pop() == false {
       @change(:failed(step))
@@ -217,15 +218,17 @@ test "whatever fails and whatever the answers, the panel is unharmed and ends in
 
 type StopMs = Int where 0 <= it <= 2000
 
-test "stopped at any moment, a transition keeps its delays and ends in a state" (
+test "stopped at any moment, a transition raises no line, keeps its delays and ends in a state" (
   start: State,
   target: State,
   stop_ms: StopMs,
   outcomes: List<Bool>,
   busy_ms: List<u8>,
+  choices: List<Operator.choose_recovery>,
 ) with Board = FragileBoard { outcomes, busy_ms, changed_at: Clock.monotonic() } {
   var sequencer = Sequencer()
   origin = run_transition(edit sequencer, :off, start).state()
+  for choice in choices { Operator.choose_recovery.answer_next(choice) }
   end = tasks.cancel_when(
     () => run_transition(edit sequencer, origin, target).state(),
     () => { _ = tasks.sleep(stop_ms * 1ms) },
