@@ -260,7 +260,7 @@ test "a signal during a power-up rolls it back, with every delay kept" with scen
   with_machine(() => {
     app = start_command("--fail analog-off")
     app.type_text("on\nforce\nyes\n")
-    _ = tasks.sleep(505ms)
+    _ = tasks.sleep(515ms)
     app.signal(each(:int, :term, :hup))
     expect app.wait_for_exit(4s) is not none
     expect app.stdout().ends_with("""
@@ -377,9 +377,8 @@ test "a pipe that's closed during a power-up rolls it back, with every delay kep
     _ = tasks.sleep(505ms)
     app.close_output()
 
-    // The analog rail's row finds the pipe closed. That stops the program during its next wait, so
-    // reset is still released before the panel comes down.
-    expect_pipe_exit_after(app, 5ms + 20ms + 50ms + 100ms + 30ms + 30ms)
+    // The analog rail's row finds the pipe closed, so reset is never released.
+    expect_pipe_exit_after(app, 5ms + 100ms + 30ms + 30ms)
   })
 }
 

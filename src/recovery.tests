@@ -238,7 +238,7 @@ test "stopped at any moment, a transition raises no line, keeps its delays and e
   expect Board.read_lines() == end.lines()
 }
 
-test "stopped during its last step, a power-up comes all the way down"
+test "stopped during its last delay, a power-up comes all the way down"
     with Board = SimulatedBoard([]) {
   var sequencer = Sequencer()
   outcome = tasks.cancel_when(
@@ -247,5 +247,6 @@ test "stopped during its last step, a power-up comes all the way down"
   )
 
   expect outcome == :rolled_back(:off)
-  expect Board.drive.calls.size == 8
+  expect Board.drive.calls.map(call => call.args.step)
+    == [:logic_on, :analog_on, :reset_release, :reset_assert, :analog_off, :logic_off]
 }

@@ -19,6 +19,12 @@ pub fn Sequencer.new() -> Sequencer {
 
 pub fn Sequencer.lines(self) -> Lines { @timeline.lines() }
 
+// Returns when the step's delay has passed, or sooner if the program is stopped.
+pub fn Sequencer.sleep_until_due(self, step: Step) {
+  waited = Clock.monotonic() - @started - @timeline.latest().at
+  _ = tasks.sleep(max(step.delay - waited, 0s))
+}
+
 // Returns the time into the session, once at least `delay` has passed since the latest change.
 fn Sequencer.wait_out(self, delay: Duration) -> Duration {
   claim result - @timeline.latest().at >= delay

@@ -90,6 +90,8 @@ pub fn Transition.advance(edit self, edit sequencer: Sequencer) -> Step? {
         and driven() + route(sequencer.lines(), @goal()) == route(old sequencer.lines(), @goal())
     }
 
+    // The step is only chosen once the wait is over, so a stop can still call it off.
+    if sequencer.lines().next_step(@goal()) is some(planned) { sequencer.sleep_until_due(planned) }
     if is_stopping() { @head_down() }
     step = try sequencer.lines().next_step(@goal())
     if not sequencer.attempt(step) { return step }
