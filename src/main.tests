@@ -296,6 +296,20 @@ test "SIGQUIT during a power-down lets it finish" with scenarios {
   })
 }
 
+test "a second Ctrl-C lets the power-down finish" with scenarios {
+  with_machine(() => {
+    app = start_command("--fail analog-off")
+    app.type_text("on\n")
+    _ = tasks.sleep(2s)
+    app.signal(:int)
+    _ = tasks.sleep(210ms)
+    app.signal(:int)
+    expect app.wait_for_exit(4s) == 130
+    expect events_in(app.stdout())
+      == power_up + power_down[..2] + ["FAILED: analog rail off"] + power_down[2..]
+  })
+}
+
 test "a signal at any question powers the panel down" with scenarios {
   with_machine(() => {
     has_terminal = each(false, true)
