@@ -375,6 +375,31 @@ test "whenever and however it's asked to stop, the program leaves the panel off"
   })
 }
 
+type PauseMs = Int where 1 <= it <= 300
+
+test "however often it's asked to stop, the program leaves the panel off" (
+  faults: FewFaults,
+  stop_ms: StopMs,
+  pause_ms: PauseMs,
+) with scenarios {
+  with_machine(() => {
+    has_terminal = each(false, true)
+    first = each(stop_signals)
+
+    // The last step keeps failing, so that the power-down lasts longer than any pause.
+    slow_end = List.filled(12, Step.logic_off)
+    app = start_command(fault_options(faults + slow_end), has_terminal: has_terminal)
+    app.type_text(if has_terminal { "on\r" } else { "on\n" })
+    _ = tasks.sleep(stop_ms * 1ms)
+    app.signal(first)
+    while app.wait_for_exit(pause_ms * 1ms) is none {
+      for signal in stop_signals { app.signal(signal) }
+    }
+
+    expect ends_off(if has_terminal { screen(app) } else { app.stdout() })
+  })
+}
+
 // Nothing can be read from a closed pipe, so these tests know the steps by how long they take.
 fn expect_pipe_exit_after(app: HostProcess, time: Duration) {
   began = Clock.monotonic()
