@@ -31,8 +31,9 @@
   Ctrl-D once something has been typed.
 - Turning back from the power-down that `quit` began keeps the session open.
 - SIGINT, SIGTERM, SIGHUP, SIGQUIT, SIGXCPU or a closed output pipe powers the panel down in order,
-  with no questions, and then ends the program. It's killed if that takes over 5 s, or at a second
-  Ctrl-C. No line is raised after the stop, but a closed pipe is only noticed at a print.
+  with no questions, and then ends the program. No line is raised after the stop, and a second
+  Ctrl-C doesn't cut it short. A closed pipe is only noticed at a print. The program is killed if
+  it's still running 5 s after the stop.
 - `save` writes JSON to a new file in the working folder, and never replaces a file. It holds the
   timeline so far, so choose `off` first to include the last power-down.
 - A replay only prints. It keeps the recorded pace, but waits at most 1 s between rows.

@@ -1,4 +1,5 @@
 import sim
+import sockets
 import tasks
 import ./board { SimulatedBoard }
 import ./timeline { Event }
@@ -11,7 +12,7 @@ Nobody is Operator {
   fn confirm_force_off(self) -> Operator.confirm_force_off { :no }
 }
 
-with Operator = Nobody {}
+with Operator = Nobody {}, Signals = sockets.FakeSignals.new()
 
 fn events(sequencer: Sequencer) -> List<Event> {
   sequencer.timeline.entries.map(entry => entry.event)

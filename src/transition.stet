@@ -1,5 +1,6 @@
 // A move from one state to another. Once it has begun, it has to be brought to an end.
 
+import sockets
 import tasks
 import ./board { Board }
 import ./panel { Lines, State, Step, route }
@@ -57,14 +58,8 @@ pub spec fn is_undisturbed() -> Bool {
 // How many attempts have failed.
 pub spec fn failures() -> Int { Board.drive.calls.count(call => call.result == :failed) }
 
-// On the way up, this allows for being stopped at the top and coming back down.
-spec fn Transition.most_steps_left(self, lines: Lines) -> Int {
-  lower = if @origin.height < @target.height { @origin } else { @target }
-  route(lines, @goal()).size + @goal().height - lower.height
-}
-
 // Takes steps until the panel reaches the goal, or else returns the step that failed. If the
-// program is being stopped, it heads down.
+// program is being stopped, it heads down, and then no failure holds it up.
 pub fn Transition.advance(edit self, edit sequencer: Sequencer) -> Step? {
   claim @origin == old @origin and @target == old @target
   claim match result {
@@ -79,22 +74,39 @@ pub fn Transition.advance(edit self, edit sequencer: Sequencer) -> Step? {
       and driven() == route(old sequencer.lines(), @goal())
   }
 
-  // It stops at the first failure, and within 8 steps: all the way up, and then all the way down.
-  claim before Board.drive { Board.drive.calls.size < 8 and failures() == 0 }
-  claim Board.drive.calls.size <= 8 and failures() == if result is none { 0 } else { 1 }
+  // Apart from failures, it takes at most 8 steps: all the way up, and then all the way down.
+  claim before Board.drive { Board.drive.calls.size < 8 + failures() }
+  claim if result is not none { Board.drive.calls.size <= 8 and failures() == 1 }
 
   loop {
-    invariant failures() == 0 and Board.drive.calls.size + @most_steps_left(sequencer.lines()) <= 8
-    invariant if is_undisturbed() {
-      @is_rolling_back == old @is_rolling_back
-        and driven() + route(sequencer.lines(), @goal()) == route(old sequencer.lines(), @goal())
-    }
+    invariant failures() == 0
+      and Board.drive.calls.size + route(sequencer.lines(), @goal()).size <= 4
+    invariant @is_rolling_back == old @is_rolling_back
+    invariant driven() + route(sequencer.lines(), @goal()) == route(old sequencer.lines(), @goal())
 
-    // The step is only chosen once the wait is over, so a stop can still call it off.
-    if sequencer.lines().next_step(@goal()) is some(planned) { sequencer.sleep_until_due(planned) }
-    if is_stopping() { @head_down() }
-    step = try sequencer.lines().next_step(@goal())
+    // A stop that comes during the delay calls the step off.
+    next = sequencer.lines().next_step(@goal())
+    if next is some(step) { sequencer.sleep_until_due(step) }
+    if is_stopping() { break }
+
+    step = try next
     if not sequencer.attempt(step) { return step }
+  }
+
+  // A second Ctrl-C would kill the program on the way down.
+  @head_down()
+  sockets.ignore_signals([:int], () => retry_until_at(edit sequencer, @goal()))
+  none
+}
+
+fn retry_until_at(edit sequencer: Sequencer, goal: State) {
+  claim sequencer.lines() == goal.lines()
+  claim before Board.drive { Board.drive.calls.size < 4 + failures() }
+
+  while sequencer.lines().next_step(goal) is some(step) {
+    invariant Board.drive.calls.size + route(sequencer.lines(), goal).size <= 4 + failures()
+
+    _ = sequencer.attempt(step)
   }
 }
 
