@@ -17,6 +17,8 @@ pub type SimulatedBoard { lines: Lines, faults: List<Step> }
 
 // Each of the faults makes one attempt at that step fail.
 pub fn SimulatedBoard.new(take faults: List<Step>) -> SimulatedBoard {
+  claim result.lines == State.off.lines() and result.faults == old faults
+
   SimulatedBoard { lines: Lines {}, faults }
 }
 
@@ -43,5 +45,9 @@ pub SimulatedBoard is Board {
     @lines = Lines {}
   }
 
-  fn read_lines(self) -> Lines { @lines }
+  fn read_lines(self) -> Lines {
+    claim result == @lines
+
+    @lines
+  }
 }

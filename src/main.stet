@@ -34,6 +34,9 @@ claim never uses recovery.run_transition except [session.move_to]
 // Nothing is recorded unless the board was told to do it, or it's read from a file.
 claim never uses Timeline.add except [Sequencer.attempt, Sequencer.force_off, recording.decode]
 
+// No file is ever replaced or removed.
+claim never uses files except [io.read, io.save_new]
+
 fn run_session(faults: List<Step>) -> u8 {
   // One timeline covers the whole session.
   claim Sequencer.new.calls.size == 1

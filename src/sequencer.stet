@@ -14,6 +14,10 @@ pub unique type Sequencer { started: MonotonicTime, pub readonly timeline: Timel
 
 // The panel has to be off.
 pub fn Sequencer.new() -> Sequencer {
+  // The first delay counts from now.
+  claim last Clock.monotonic returned now and result.started == now
+  claim result.timeline.entries.is_empty()
+
   Sequencer { started: Clock.monotonic(), timeline: Timeline() }
 }
 

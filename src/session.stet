@@ -9,7 +9,7 @@ import ./recording
 import ./recovery
 import ./replay
 import ./sequencer { Sequencer }
-import ./timeline { Timeline, heading }
+import ./timeline { heading }
 import ./transition { driven, is_undisturbed }
 
 table Action | meaning: Str {
@@ -84,10 +84,10 @@ fn move_to(edit sequencer: Sequencer, state: State, target: State) -> State {
 }
 
 // Returns whether it was saved.
-fn save(timeline: Timeline) -> Bool {
+fn save(sequencer: Sequencer) -> Bool {
   // Only a timeline that ends in a state can be read back.
-  proved require timeline.lines().state() is not none
-  claim before io.save_new(_, contents) { contents == recording.encode(timeline).bytes }
+  proved require sequencer.lines().state() is not none
+  claim before io.save_new(_, contents) { contents == recording.encode(sequencer.timeline).bytes }
   claim result == io.save_new returned _
 
   name = questions.ask("Name for the new file, in this folder:") else {
@@ -95,13 +95,13 @@ fn save(timeline: Timeline) -> Bool {
     return false
   }
 
-  io.save_new("./{name}", recording.encode(timeline)) catch e {
+  io.save_new("./{name}", recording.encode(sequencer.timeline)) catch e {
     why: LogLine = if e.reason is :invalid { "that isn't a plain file name" } else { "{e}" }
     Log.line("can't save the timeline: {why}")
     return false
   }
 
-  Console.print("Saved {timeline.entries.size.with_noun("event", "events")}.")
+  Console.print("Saved {sequencer.timeline.entries.size.with_noun("event", "events")}.")
   true
 }
 
@@ -120,7 +120,7 @@ pub fn run(edit sequencer: Sequencer) -> Bool {
       :standby => state = move_to(edit sequencer, state, :standby)
       :off => state = move_to(edit sequencer, state, :off)
       :replay => replay.play(sequencer.timeline)
-      :save => is_save_failed = not save(sequencer.timeline)
+      :save => is_save_failed = not save(sequencer)
       :quit => {
         if state != :off { state = move_to(edit sequencer, state, :off) }
 
