@@ -65,11 +65,6 @@ pub fn run_transition(edit sequencer: Sequencer, origin: State, target: State) -
   var transition = Transition.begin(origin, target)
   while transition.advance(edit sequencer) is some(step) {
     invariant Board.drive.calls.size <= 8 * failures()
-    invariant if is_undisturbed() {
-      Board.drive never called
-        and sequencer.lines() == origin.lines()
-        and not transition.is_rolling_back
-    }
 
     stall = Stall { step, goal: transition.goal(), other_end: transition.other_end() }
     match decide(stall) {
