@@ -7,6 +7,18 @@
   panel can't be left partway. So the sequencer heads for the lower of the transition's two states,
   and retries until it gets there. That ends because a simulated fault lasts for one attempt. A real
   line that's stuck for good would need a rule that the spec doesn't give.
+- **May a stop give up after 5 s?** It does, and leaves the panel as it stands, even between two
+  states. That takes about 50 failures on the way down, or output that nobody is reading. With no
+  limit, only SIGKILL could end a program that's stuck.
+- **Does a yes count if it's typed before the warning appears?** It does, on a terminal as from a
+  pipe. A terminal could instead drop whatever was typed ahead.
+- **Should Esc take back a typed yes?** It doesn't: the `y` stays on the screen, and Enter then
+  forces power off. Ctrl-C does take it back. Esc would need a line editor of our own.
+- **Should a terminal's menus take only whole words?** They search each choice's description too,
+  and Enter takes the highlighted match. So `n` or Enter alone picks `on`, `yes` picks `standby`,
+  and `OFF` matches nothing. A pipe takes only whole words, in either case.
+- **Is input that can't be read an error?** It's reported and counts as no answer, so the exit code
+  is 0. It could be 1, so that a script would notice.
 
 ## Rules that must always hold
 1. The backlight is never on unless both rails are up and reset was released at least its minimum
@@ -35,8 +47,9 @@
   Ctrl-C doesn't cut it short. A closed pipe is only noticed at a print. The program is killed if
   it's still running 5 s after the stop.
 - `save` writes JSON to a new file in the working folder, and never replaces a file. It holds the
-  timeline so far, so choose `off` first to include the last power-down.
+  timeline so far, so choose `off` first to include the last power-down. Any bytes in the name that
+  aren't UTF-8 become U+FFFD.
 - A replay only prints. It keeps the recorded pace, but waits at most 1 s between rows.
 - A saved timeline that ends between two states is refused.
 - The exit code is 1 if a file can't be replayed or the session's last `save` saved nothing, and 2
-  for a wrong option.
+  for a wrong option. It's 101 if output was lost, as on a full disk.

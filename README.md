@@ -60,7 +60,8 @@ line as it was. The simulated board is proved to. They also trust the clock and 
   nothing else, and no entry is changed or lost.
 - A saved timeline reads back with the same events and times, including failures and forced
   power-offs. A timeline that's loaded from any other file keeps the panel's order and delays and
-  ends in a state, or it's refused. A replay never touches the board.
+  ends in a state, or it's refused. A replay never touches the board, and a save never replaces a
+  file.
 - The program's own code can't crash at an index, an overflow or a broken precondition.
 
 One thing is checked at run time: the program stops with a panic if the sleep for a delay is ever
@@ -69,10 +70,13 @@ cut short, which Stet's library says can't happen.
 ## What's only tested
 
 - The menus, and that each choice does what it says, including `retry`, `back` and no answer.
-- The printed rows and messages, the pace of a replay, and that a save never replaces a file.
+- The printed rows and messages, and the pace of a replay.
 - Powering down at a signal, at a closed output pipe or at the end of the input. Nothing can be read
   from a closed pipe, so there the tests know the steps only by how long they take.
+- Noticing that the program has been stopped, raising no line after that, and finishing the
+  power-down despite a second Ctrl-C.
 - Generated faults, answers, slow steps and stops are also run against a separate model of the
   panel, which fails the test at any step that's early or out of order.
 
-Nothing covers a program that's killed, or that runs out of memory. It leaves the panel as it stood.
+Nothing covers a program that's killed, that runs out of memory, or that's still running 5 s after
+it was told to stop. It leaves the panel as it stood.
