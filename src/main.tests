@@ -175,6 +175,7 @@ test "on a terminal, a target is picked by the arrows or by typing it" with scen
     app = start_command("", has_terminal: true)
     press(app, "\u{1b}[B\r")
     expect shows(app, "Reached standby.")
+    expect events_in(screen(app)) == power_up[..3]
     press(app, "on\r")
     expect shows(app, "Reached on.")
     press(app, "off\r")
@@ -182,6 +183,37 @@ test "on a terminal, a target is picked by the arrows or by typing it" with scen
     press(app, "quit\r")
     expect app.wait_for_exit(5s) == 0
     expect events_in(screen(app)) == power_up + power_down
+  })
+}
+
+const main_words = "on, standby, off, replay, save, quit"
+const recovery_words = "retry, back, force"
+
+test "on a terminal, the main menu takes only a whole word, in either case" with scenarios {
+  with_machine(() => {
+    app = start_command("", has_terminal: true)
+    for keys in ["n\r", "reset\r", "yes\r", "\r"] { press(app, keys) }
+    _ = tasks.sleep(1m)
+    expect events_in(screen(app)).is_empty()
+    expect screen(app).count("Type one of: {main_words}\n") == 4
+    press(app, "ON\r")
+    expect shows(app, "Reached on.")
+    press(app, " Off \r")
+    expect shows(app, "Reached off.")
+    expect events_in(screen(app)) == power_up + power_down
+  })
+}
+
+test "on a terminal, the three choices take only a whole word, in either case" with scenarios {
+  with_machine(() => {
+    app = start_command("--fail reset-release", has_terminal: true)
+    for keys in ["on\r", "y\r", "on\r", "\r"] { press(app, keys) }
+    _ = tasks.sleep(1m)
+    expect events_in(screen(app)) == power_up[..2] + ["FAILED: reset released"]
+    expect screen(app).count("Type one of: {recovery_words}\n") == 3
+    press(app, "BACK\r")
+    expect shows(app, "Rolled back to off.")
+    expect events_in(screen(app))[3..] == power_down[2..]
   })
 }
 
