@@ -14,9 +14,6 @@
   pipe. A terminal could instead drop whatever was typed ahead.
 - **Should Esc take back a typed yes?** It doesn't: the `y` stays on the screen, and Enter then
   forces power off. Ctrl-C does take it back. Esc would need a line editor of our own.
-- **Should a terminal's menus take only whole words?** They search each choice's description too,
-  and Enter takes the highlighted match. So `n` or Enter alone picks `on`, `yes` picks `standby`,
-  and `OFF` matches nothing. A pipe takes only whole words, in either case.
 - **Is input that can't be read an error?** It's reported and counts as no answer, so the exit code
   is 0. It could be 1, so that a script would notice.
 
@@ -28,12 +25,17 @@
 4. A transition that stops partway always ends in a state the panel allows.
 5. Power is only forced off after I've said yes to the warning, and the timeline marks it as forced.
 6. The timeline shows what really happened to the panel, and a saved one replays the same.
+7. A menu acts only on a choice that I spelled out in full or moved to with the arrow keys.
 
 ## Other rules
 - A session starts with the panel off, and counts it as having just gone off.
 - A failed attempt and a forced power-off both count as a change, so the next step waits its whole
   delay after them. A forced power-off has no delay of its own, and can't fail.
 - A delay counts from when the board finished the change before it, however long that took.
+- Spaces around a menu's word are ignored. Any other answer, or Enter alone, shows "Type one of:"
+  with the words, and asks again.
+- Up and Down start from a menu's first choice, and wrap around. An arrow clears what was typed,
+  and whatever is typed after an arrow counts in its place.
 - Only `y` or `yes`, in either case, answers the warning. Anything else leaves the power alone,
   and goes back to the three choices.
 - A rollback keeps the usual order and delays. If one of its steps fails, the same three choices are

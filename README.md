@@ -16,9 +16,10 @@ step fails, you can retry it, turn back, or force the power off after a warning.
     stet build
     tmp/main
 
-On a terminal, pick from the menu with the arrow keys or by typing, and press Enter. From a pipe,
-give one word on each line. The menu has `on`, `standby`, `off`, `replay`, `save` and `quit`, and
-after a failure it has `retry`, `back` and `force`. Leaving powers the panel down in order.
+On a terminal, type a choice's whole word in either case, or move to it with the arrow keys, and
+press Enter. From a pipe, give one word on each line. The menu has `on`, `standby`, `off`, `replay`,
+`save` and `quit`, and after a failure it has `retry`, `back` and `force`. Leaving powers the panel
+down in order.
 
 `--fail STEP` makes the next attempt at that step fail, and may be repeated. `--help` lists the
 steps. `--replay FILE` checks a saved timeline against the panel's rules, and plays it back.

@@ -1,6 +1,7 @@
 // What the person at the terminal is asked when a step fails.
 
-import ./questions { Choice }
+import ./menu { Choice }
+import ./questions
 import ./recovery { Operator, Stall }
 
 // It's part of the question, so that it's still seen when the output is redirected.

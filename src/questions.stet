@@ -7,14 +7,14 @@ import screen_io { Interrupted, ScreenIo }
 import system
 import terminal { NoTerminal }
 import extra/prompt
-
-pub data Choice { word: Text, meaning: Text }
-
-fn Choice.label(self) -> Text { "{@word.pad_end(9)}{@meaning}" }
+import ./keyboard
+import ./menu { Choice }
 
 // Returns the index of the choice.
 pub fn choose(question: Str, choices: [Choice]) -> Size? {
-  choose_from_menu(question, choices) catch e {
+  proved require not choices.is_empty()
+
+  keyboard.choose(question, choices) catch e {
     match e {
       NoTerminal(_) => choose_by_word(question, choices)
       Interrupted(_) => none
@@ -26,18 +26,12 @@ pub fn choose(question: Str, choices: [Choice]) -> Size? {
   }
 }
 
-fn choose_from_menu(question: Str, choices: [Choice]) -> Size? {
-  var menu = prompt.Menu.new(question, choices.map(choice => choice.label()))
-  terminal.prompt(screen => with ScreenIo = screen { menu.select() })
-}
-
 fn choose_by_word(question: Str, choices: [Choice]) -> Size? {
   Console.print(question)
   for choice in choices { Console.print("  {choice.label()}") }
   loop {
-    answer = (try read_answer()).lower_ascii()
-    if choices.find_where(choice => choice.word == answer) is some(index) { return index }
-    Console.print("Type one of: {choices.map(choice => choice.word).join(", ")}")
+    if menu.find_word(choices, try read_answer()) is some(index) { return index }
+    Console.print(menu.reminder(choices))
   }
 }
 

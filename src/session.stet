@@ -4,7 +4,8 @@ import io
 import tasks
 import ./board { Board }
 import ./panel { Lines, State, Step }
-import ./questions { Choice }
+import ./menu { Choice }
+import ./questions
 import ./recording
 import ./recovery
 import ./replay
