@@ -341,6 +341,16 @@ test "on a terminal, Esc, Ctrl-C and Ctrl-D don't answer the warning" with scena
   })
 }
 
+test "on a terminal, Esc and Ctrl-D take back a yes" with scenarios {
+  with_machine(() => {
+    app = start_command("--fail reset-release", has_terminal: true)
+    for keys in ["on\r", "force\r", "y", each("\u{1b}", "\u{4}"), "\r"] { press(app, keys) }
+    _ = tasks.sleep(1m)
+    expect events_in(screen(app)) == power_up[..2] + ["FAILED: reset released"]
+    expect screen(app).trim().ends_with("force    cut all power now")
+  })
+}
+
 test "y and yes get past the warning in either case, on a terminal or not" with scenarios {
   with_machine(() => {
     has_terminal = each(false, true)
@@ -568,6 +578,16 @@ test "on a terminal, Ctrl-C or Ctrl-D at the file's name saves nothing" with sce
     for keys in ["save\r", each("run.json\u{3}", "\u{4}"), "quit\r"] { press(app, keys) }
     expect app.wait_for_exit(5s) == 1
     expect screen(app).contains("Nothing was saved.")
+    expect read_file("run.json") is none
+  })
+}
+
+test "on a terminal, Esc at the file's name saves nothing" with scenarios {
+  with_machine(() => {
+    app = start_command("", has_terminal: true)
+    for keys in ["save\r", "run.json\u{1b}"] { press(app, keys) }
+    expect shows(app, "Nothing was saved.")
+    expect screen(app).trim().ends_with("quit     power down in order, and leave")
     expect read_file("run.json") is none
   })
 }
