@@ -351,6 +351,60 @@ test "on a terminal, Esc and Ctrl-D take back a yes" with scenarios {
   })
 }
 
+// Each question, and the lines that lead to it under `--fail backlight-on`.
+table Question  | lead_up: Str {
+  main_menu     | "standby\n"
+  three_choices | "on\n"
+  warning       | "on\nforce\n"
+  file_name     | "standby\nsave\n"
+}
+
+table Cancel | keys: Str {
+  escape     | "\u{1b}"
+  ctrl_c     | "\u{3}"
+  ctrl_d     | "\u{4}"
+}
+
+// A dumb terminal can't be drawn on, so it's read by lines.
+fn start_on_terminal(options: Str, is_dumb: Bool) -> HostProcess {
+  start_command(if is_dumb { "TERM=dumb {options}" } else { options }, has_terminal: true)
+}
+
+test "whatever has been typed at any question, Esc, Ctrl-C and Ctrl-D are no answer" (
+  strokes: Strokes,
+  cancel: Cancel,
+  is_dumb: Bool,
+  pause_ms: u8,
+) with scenarios {
+  with_machine(() => {
+    question = each(Question.all)
+    app = start_on_terminal("--fail backlight-on", is_dumb)
+    for line in question.lead_up.lines() { press(app, "{line}\r") }
+    press(app, strokes.map(stroke => stroke.keys).join(""))
+    press(app, cancel.keys)
+    _ = tasks.sleep(Int(pause_ms) * 1ms)
+    app.type_text("\r")
+    _ = tasks.sleep(3s)
+
+    // Where the terminal reads the lines, it makes Ctrl-C a signal.
+    is_stopped = is_dumb and cancel == :ctrl_c
+    failure: List<Text> = if question is :three_choices | :warning {
+      ["FAILED: backlight on"]
+    } else {
+      []
+    }
+
+    goes_down = is_stopped or question is :main_menu | :three_choices
+    expect events_in(screen(app))
+      == power_up[..3] + failure + power_down[if goes_down { 1 } else { 4 }..]
+    expect screen(app).contains("Nothing was saved.") == (question == :file_name)
+    if question == :warning and not is_stopped { expect screen(app).count("What now?") == 2 }
+    expect app.exit_code()
+      == if is_stopped { 130 } else if question == :main_menu { 0 } else { none }
+    app.signal(:kill)
+  })
+}
+
 test "y and yes get past the warning in either case, on a terminal or not" with scenarios {
   with_machine(() => {
     has_terminal = each(false, true)
