@@ -12,8 +12,6 @@
   limit, only SIGKILL could end a program that's stuck.
 - **Does a yes count if it's typed before the warning appears?** It does, on a terminal as from a
   pipe. A terminal could instead drop whatever was typed ahead.
-- **Should Esc take back a typed yes?** It doesn't: the `y` stays on the screen, and Enter then
-  forces power off. Ctrl-C does take it back. Esc would need a line editor of our own.
 - **Is input that can't be read an error?** It's reported and counts as no answer, so the exit code
   is 0. It could be 1, so that a script would notice.
 
@@ -40,9 +38,14 @@
   and goes back to the three choices.
 - A rollback keeps the usual order and delays. If one of its steps fails, the same three choices are
   offered, and `back` then heads for the original target again.
-- Esc, Ctrl-C, Ctrl-D and the end of the input are no answer. At the main menu that means `quit`.
-  At the warning and the file's name, which are typed, Esc leaves the question open, and so does
-  Ctrl-D once something has been typed.
+- Esc, Ctrl-C, Ctrl-D and the end of the input are no answer at every question, whatever has been
+  typed. At the main menu that means `quit`, at the warning it leads back to the three choices, and
+  at the file's name nothing is saved.
+- A terminal sends Alt with a key as Esc, and Ctrl-Space as it does a Ctrl-D that's typed ahead, so
+  those are no answer too. A key that comes within 50 ms of an Esc, or is typed ahead behind one, is
+  lost.
+- A terminal that can't be drawn on, as with `TERM=dumb` or `2>&1 | tee`, is read by lines. There
+  the arrows pick nothing, an Esc takes effect at Enter, and Ctrl-C is SIGINT.
 - Turning back from the power-down that `quit` began keeps the session open.
 - SIGINT, SIGTERM, SIGHUP, SIGQUIT, SIGXCPU or a closed output pipe powers the panel down in order,
   with no questions, and then ends the program. No line is raised after the stop, and a second

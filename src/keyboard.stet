@@ -13,15 +13,11 @@ pub fn choose(question: Str, choices: [Choice]) -> Size? {
   proved require not choices.is_empty()
 
   var menu = Menu(choices), answer: Size? = none
-  run((edit provider) => with ui.View = edit provider {
+  run(drops_stray_enter: false, (edit provider) => with ui.View = edit provider {
     ui.intercept_keys(event => {
       match event {
         :key(:up, :plain) => menu.move(-1)
         :key(:down, :plain) => menu.move(1)
-        :key(:escape, _) | :key(:char('c' | 'd'), :ctrl) => {
-          echo(question, "")
-          ui.quit()
-        }
         else => return false
       }
 
@@ -46,6 +42,59 @@ pub fn choose(question: Str, choices: [Choice]) -> Size? {
   answer
 }
 
+// Returns the line that was typed, or none if there's no answer.
+pub fn ask(question: Str) -> Text? {
+  // Any lines before the last are printed, so that a small terminal has them in its scrollback.
+  lines = question.lines()
+  last_line = lines.last() else ""
+  print_lines(lines[..max(lines.size - 1, 0)])
+
+  var typed = "", answer: Text? = none
+  run(drops_stray_enter: true, (edit provider) => with ui.View = edit provider {
+    if answer_field(last_line, edit typed) {
+      answer = typed
+      echo(last_line, typed)
+      ui.quit()
+    }
+  })
+
+  answer
+}
+
+fn print_lines(lines: [Str]) {
+  terminal.prompt(screen => with ScreenIo = screen {
+    for line in lines {
+      styled = tui.format_runs([Run { text: line, style: bold }], ScreenIo.palette())
+      _ = ScreenIo.draw("{styled}\n")
+    }
+  })
+}
+
+// Esc, Ctrl-C and Ctrl-D leave a question with no answer.
+table is_cancel(event: tui.Event) -> Bool {
+  :key(:escape, _)              => true
+  :key(:char('c' | 'd'), :ctrl) => true
+
+  // A Ctrl-D that's typed ahead arrives as a zero byte, which is also Ctrl-Space.
+  :key(:char(' '), :ctrl)       => true
+
+  // An Esc with [ or O right behind it arrives as Alt.
+  :key(:char(_), :alt)          => true
+  else                          => false
+}
+
+// Whether a key that cancels is among these, which a terminal has sent as a line.
+pub fn has_cancel(line: [u8]) -> Bool {
+  var keys = tui.InputParser.new(line.size)
+  keys.push(line)
+  keys.flush()
+  while keys.next_without_alt() is some(event) {
+    if is_cancel(event) { return true }
+  }
+
+  false
+}
+
 // Only the choice that Enter would pick is colored.
 fn draw_choices(menu: Menu) {
   marked = menu.pick() else menu.cursor()
@@ -55,8 +104,15 @@ fn draw_choices(menu: Menu) {
   })
 }
 
-// Returns true at Enter.
+// Returns true at Enter, and ends the question at a key that cancels it.
 fn answer_field(question: Str, edit typed: Text) -> Bool {
+  ui.intercept_keys(event => {
+    if not is_cancel(event) { return false }
+    echo(question, "")
+    ui.quit()
+    true
+  })
+
   var is_entered = false
   ui.with_size(height: :fit, (columns, _) => {
     // On a narrow terminal, the question would leave no room beside it.
@@ -76,10 +132,12 @@ fn echo(question: Str, answer: Str) {
   ui.print_runs([Run { text: "{question} ", style: bold }, Run { text: answer }])
 }
 
-fn run(view: fn(edit ui.ViewProvider)) {
+fn run(drops_stray_enter: Bool, view: fn(edit ui.ViewProvider)) {
   options = ui.Options {
     theme: ui.Theme { selection: Style {}, inactive_selection: Style {} },
     leaves_type_ahead: true,
+    drops_stray_enter,
+    uses_alt: false,  // Otherwise an Esc is lost if another key follows it quickly.
   }
 
   _ = terminal.prompt(screen => with ScreenIo = screen { ui.run_without_undo(options, view) })

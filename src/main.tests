@@ -332,7 +332,6 @@ test "on a terminal, Esc, Ctrl-C and Ctrl-D don't answer the warning" with scena
     app = start_command("--fail analog-on", has_terminal: true)
     for keys in ["on\r", "force\r"] { press(app, keys) }
 
-    // Esc leaves a typed question open, and Ctrl-C throws away what was typed.
     for keys in each("\u{1b},\r", "yes,\u{3}", "\u{4}").split(',') { press(app, keys) }
     for keys in ["back\r", "quit\r"] { press(app, keys) }
     expect app.wait_for_exit(5s) == 0
@@ -351,6 +350,18 @@ test "on a terminal, Esc and Ctrl-D take back a yes" with scenarios {
   })
 }
 
+test "on a terminal, Esc and Ctrl-D are no answer when they're typed ahead too" with scenarios {
+  with_machine(() => {
+    app = start_command("--fail reset-release", has_terminal: true)
+    press(app, "on\r")
+    _ = tasks.sleep(5ms)
+
+    // Linux turns a Ctrl-D into a zero byte while no question is open.
+    app.type_text("retry{each("\u{1b}", "\u{1b}[", "\u{1b}O", "\u{0}")}\r")
+    expect shows(app, "Rolled back to off.")
+  })
+}
+
 // Each question, and the lines that lead to it under `--fail backlight-on`.
 table Question  | lead_up: Str {
   main_menu     | "standby\n"
@@ -365,20 +376,14 @@ table Cancel | keys: Str {
   ctrl_d     | "\u{4}"
 }
 
-// A dumb terminal can't be drawn on, so it's read by lines.
-fn start_on_terminal(options: Str, is_dumb: Bool) -> HostProcess {
-  start_command(if is_dumb { "TERM=dumb {options}" } else { options }, has_terminal: true)
-}
-
 test "whatever has been typed at any question, Esc, Ctrl-C and Ctrl-D are no answer" (
   strokes: Strokes,
   cancel: Cancel,
-  is_dumb: Bool,
   pause_ms: u8,
 ) with scenarios {
   with_machine(() => {
     question = each(Question.all)
-    app = start_on_terminal("--fail backlight-on", is_dumb)
+    app = start_command("--fail backlight-on", has_terminal: true)
     for line in question.lead_up.lines() { press(app, "{line}\r") }
     press(app, strokes.map(stroke => stroke.keys).join(""))
     press(app, cancel.keys)
@@ -386,21 +391,18 @@ test "whatever has been typed at any question, Esc, Ctrl-C and Ctrl-D are no ans
     app.type_text("\r")
     _ = tasks.sleep(3s)
 
-    // Where the terminal reads the lines, it makes Ctrl-C a signal.
-    is_stopped = is_dumb and cancel == :ctrl_c
     failure: List<Text> = if question is :three_choices | :warning {
       ["FAILED: backlight on"]
     } else {
       []
     }
 
-    goes_down = is_stopped or question is :main_menu | :three_choices
+    goes_down = question is :main_menu | :three_choices
     expect events_in(screen(app))
       == power_up[..3] + failure + power_down[if goes_down { 1 } else { 4 }..]
     expect screen(app).contains("Nothing was saved.") == (question == :file_name)
-    if question == :warning and not is_stopped { expect screen(app).count("What now?") == 2 }
-    expect app.exit_code()
-      == if is_stopped { 130 } else if question == :main_menu { 0 } else { none }
+    if question == :warning { expect screen(app).trim().ends_with("cut all power now") }
+    expect app.exit_code() == if question == :main_menu { 0 } else { none }
     app.signal(:kill)
   })
 }

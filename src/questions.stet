@@ -1,12 +1,11 @@
 // Asks the operator questions. Each gives none, or false, if there's no answer.
 //
-// A terminal gets menus. Anything else, such as a pipe, answers with a word on a line.
+// A terminal that can be drawn on gets menus. Anything else, such as a pipe, answers by lines.
 
 import io
-import screen_io { Interrupted, ScreenIo }
+import screen_io { Interrupted }
 import system
 import terminal { NoTerminal }
-import extra/prompt
 import ./keyboard
 import ./menu { Choice }
 
@@ -35,7 +34,6 @@ fn choose_by_word(question: Str, choices: [Choice]) -> Size? {
   }
 }
 
-// prompt.confirm has its own idea of a yes, so this reads a line, on a terminal too.
 pub fn confirm(question: Str) -> Bool {
   claim ask.calls.size == 1
   claim any ask(asked) returned answer {
@@ -60,7 +58,7 @@ expect not ["", "n", "ye", "yes?", "yes no", "force", "1"].any(answer => is_yes(
 
 // Asks for a line of text. A blank one is no answer.
 pub fn ask(question: Str) -> Text? {
-  typed = ask_on_terminal(question) catch e {
+  typed = keyboard.ask(question) catch e {
     match e {
       NoTerminal(_) => {
         Console.print(question)
@@ -78,22 +76,21 @@ pub fn ask(question: Str) -> Text? {
   if answer.is_empty() { none } else { answer }
 }
 
-fn ask_on_terminal(question: Str) -> Text? {
-  var input = prompt.Input.new("{question} ", [])
-  input.drops_stray_enter = true
-  match terminal.prompt(screen => with ScreenIo = screen { input.read() }) {
-    :text(typed) => typed
-    :interrupted | :eof => none
-  }
-}
-
 fn read_answer() -> Text? {
-  line = io.read_stdin_line(system.no_limit) catch e {
+  line = read_line() catch e {
     if e.reason is not :canceled { report_unreadable("{e.reason}") }
     return none
   }
 
   (try line).trim().utf8_lossy()
+}
+
+fn read_line() -> List<u8>? {
+  if not Terminal.is_terminal(:input) { return io.read_stdin_line(system.no_limit) }
+
+  // Each read of a terminal gives one line, which is unfinished if Ctrl-D ended it.
+  line = try io.read_stdin_chunk()
+  if line.ends_with("\n") and not keyboard.has_cancel(line) { line } else { none }
 }
 
 fn report_unreadable(reason: LogLine) { Log.line("can't read the answer: {reason}") }
