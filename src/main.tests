@@ -407,6 +407,20 @@ test "whatever has been typed at any question, Esc, Ctrl-C and Ctrl-D are no ans
   })
 }
 
+test "a yes that's typed ahead is dropped on a terminal, and counts from a pipe" with scenarios {
+  with_machine(() => {
+    app = start_command("--fail reset-release", has_terminal: true)
+    app.type_text("on\rforce\ry\r")
+    _ = tasks.sleep(1m)
+    expect events_in(screen(app)) == power_up[..2] + ["FAILED: reset released"]
+    expect screen(app).trim().ends_with("Force the power off? [y/N]")
+    press(app, "yes\r")
+    expect shows(app, "FORCED power-off")
+
+    expect output_of("--fail reset-release", "on\nforce\ny\n").contains("FORCED power-off")
+  })
+}
+
 test "y and yes get past the warning in either case, on a terminal or not" with scenarios {
   with_machine(() => {
     has_terminal = each(false, true)
