@@ -421,6 +421,46 @@ test "a yes that's typed ahead is dropped on a terminal, and counts from a pipe"
   })
 }
 
+table Burst    | keys: Str {
+  y            | "y"
+  yes          | "yes"
+  enter        | "\r"
+  whole_yes    | "yes\r"
+  no           | "n\r"
+  force        | "force\r"
+  escape       | "\u{1b}"
+  pasted_yes   | "\u{1b}[200~yes\u{1b}[201~"
+  half_a_paste | "\u{1b}[200~y"
+}
+
+type Bursts = List<(u8, Burst)> where it.size <= 6
+
+test "whatever is typed before the warning appears, it waits for its own answer" (
+  bursts: Bursts,
+  is_second_warning: Bool,
+) with scenarios {
+  with_machine(() => {
+    app = start_command("--fail reset-release", has_terminal: true)
+    app.type_text("on\rforce\r")
+    if is_second_warning { press(app, "n\rforce\r") }
+    warnings = if is_second_warning { 2 } else { 1 }
+    for (pause_ms, burst) in bursts {
+      if pause_ms > 0 { _ = tasks.sleep(Int(pause_ms) * 1ms) }
+      if screen(app).count("WARNING") == warnings { break }
+      app.type_text(burst.keys)
+    }
+
+    _ = tasks.sleep(1m)
+    expect screen(app).count("WARNING") == warnings
+    expect screen(app).trim().ends_with("Force the power off? [y/N]")
+    answer = each("", "es", "yes")
+    app.type_text("{answer}\r")
+    _ = tasks.sleep(1m)
+    expect screen(app).contains("FORCED") == (answer == "yes")
+    app.signal(:kill)
+  })
+}
+
 test "y and yes get past the warning in either case, on a terminal or not" with scenarios {
   with_machine(() => {
     has_terminal = each(false, true)
