@@ -10,8 +10,6 @@
 - **May a stop give up after 5 s?** It does, and leaves the panel as it stands, even between two
   states. That takes about 50 failures on the way down, or output that nobody is reading. With no
   limit, only SIGKILL could end a program that's stuck.
-- **Does a yes count if it's typed before the warning appears?** It does, on a terminal as from a
-  pipe. A terminal could instead drop whatever was typed ahead.
 - **Is input that can't be read an error?** It's reported and counts as no answer, so the exit code
   is 0. It could be 1, so that a script would notice.
 
@@ -24,6 +22,8 @@
 5. Power is only forced off after I've said yes to the warning, and the timeline marks it as forced.
 6. The timeline shows what really happened to the panel, and a saved one replays the same.
 7. A menu acts only on a choice that I spelled out in full or moved to with the arrow keys.
+8. On a terminal, power is only forced off by a yes that I typed after the warning appeared, and
+   didn't take back.
 
 ## Other rules
 - A session starts with the panel off, and counts it as having just gone off.
@@ -36,6 +36,8 @@
   and whatever is typed after an arrow counts in its place.
 - Only `y` or `yes`, in either case, answers the warning. Anything else leaves the power alone,
   and goes back to the three choices.
+- On a terminal, all that was typed before the warning is dropped, even answers that were meant for
+  later questions. The other questions can be answered ahead, and a pipe gives every answer ahead.
 - A rollback keeps the usual order and delays. If one of its steps fails, the same three choices are
   offered, and `back` then heads for the original target again.
 - Esc, Ctrl-C, Ctrl-D and the end of the input are no answer at every question, whatever has been

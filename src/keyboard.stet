@@ -1,12 +1,17 @@
 // Asks questions on a terminal, a key at a time. Fails with NoTerminal if it can't draw on one.
 
 import screen_io { ScreenIo }
+import tasks
 import terminal
+import unix
 import extra/term_ui as ui
 import extra/tui { Run, Style }
 import ./menu { Choice, Menu, reminder }
 
 const bold = Style { bold: true }
+
+// What becomes of the keys that were typed before a question appeared.
+pub type TypeAhead = kept | dropped
 
 // Returns the index of the choice, or none if there's no answer.
 pub fn choose(question: Str, choices: [Choice]) -> Size? {
@@ -42,18 +47,17 @@ pub fn choose(question: Str, choices: [Choice]) -> Size? {
   answer
 }
 
-// Returns the line that was typed, or none if there's no answer.
-pub fn ask(question: Str) -> Text? {
-  // Any lines before the last are printed, so that a small terminal has them in its scrollback.
-  lines = question.lines()
-  last_line = lines.last() else ""
-  print_lines(lines[..max(lines.size - 1, 0)])
+// Returns the line that was typed, or none if there's no answer. The lead-in is printed, so that a
+// small terminal has all of it in its scrollback.
+pub fn ask(lead_in: [Str], question: Str, type_ahead: TypeAhead) -> Text? {
+  print_lines(lead_in)
+  if type_ahead is :dropped { drop_typed_keys() }
 
   var typed = "", answer: Text? = none
   run(drops_stray_enter: true, (edit provider) => with ui.View = edit provider {
-    if answer_field(last_line, edit typed) {
+    if answer_field(question, edit typed) {
       answer = typed
-      echo(last_line, typed)
+      echo(question, typed)
       ui.quit()
     }
   })
@@ -68,6 +72,28 @@ fn print_lines(lines: [Str]) {
       _ = ScreenIo.draw("{styled}\n")
     }
   })
+}
+
+// Reads until no more keys come. Standard input has to be a terminal, which is made raw meanwhile,
+// since it would hold back an unfinished line.
+pub fn drop_typed_keys() {
+  previous = set_input_mode(:raw)
+  loop {
+    // Under a time limit, a read that started late would give up without looking for keys.
+    read = tasks.cancel_when(() => Stdin.read(4096), () => { _ = tasks.sleep(10ms) })
+    if read is :ok(_) { continue }
+
+    _ = set_input_mode(previous)
+    if read is :failed(reason) { fail reason }
+    return
+  }
+}
+
+fn set_input_mode(mode: unix.InputMode) -> unix.InputMode {
+  match Terminal.set_input_mode(mode) {
+    :done(previous) => previous
+    :failed(reason) => fail reason
+  }
 }
 
 // Esc, Ctrl-C and Ctrl-D leave a question with no answer.

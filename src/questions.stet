@@ -5,8 +5,9 @@
 import io
 import screen_io { Interrupted }
 import system
+import tasks
 import terminal { NoTerminal }
-import ./keyboard
+import ./keyboard { TypeAhead }
 import ./menu { Choice }
 
 // Returns the index of the choice.
@@ -36,11 +37,13 @@ fn choose_by_word(question: Str, choices: [Choice]) -> Size? {
 
 pub fn confirm(question: Str) -> Bool {
   claim ask.calls.size == 1
-  claim any ask(asked) returned answer {
-    asked == "{question} [y/N]" and result == (answer is some(typed) and spells_yes(typed))
+  claim any ask(asked, type_ahead) returned answer {
+    asked == "{question} [y/N]"
+      and type_ahead == :dropped
+      and result == (answer is some(typed) and spells_yes(typed))
   }
 
-  ask("{question} [y/N]") is some(answer) and is_yes(answer)
+  ask("{question} [y/N]", :dropped) is some(answer) and is_yes(answer)
 }
 
 pub spec fn spells_yes(answer: [u8]) -> Bool {
@@ -57,23 +60,32 @@ expect ["y", "Y", "yes", "YES"].all(answer => is_yes(answer))
 expect not ["", "n", "ye", "yes?", "yes no", "force", "1"].any(answer => is_yes(answer))
 
 // Asks for a line of text. A blank one is no answer.
-pub fn ask(question: Str) -> Text? {
-  typed = keyboard.ask(question) catch e {
-    match e {
-      NoTerminal(_) => {
-        Console.print(question)
-        read_answer()
-      }
-      Interrupted(_) => none
-      system.FsError(reason) => {
-        report_unreadable("{reason}")
-        none
-      }
-    }
+pub fn ask(question: Str, type_ahead: TypeAhead = :kept) -> Text? {
+  typed = ask_anywhere(question, type_ahead) catch e {
+    if e is system.FsError(reason) { report_unreadable("{reason}") }
+    none
   }
 
   answer = (try typed).trim()
   if answer.is_empty() { none } else { answer }
+}
+
+// Keys are dropped between the lead-in and the last line, so that an answer to that isn't lost.
+fn ask_anywhere(question: Str, type_ahead: TypeAhead) -> Text? {
+  var lead_in = question.lines()
+  last_line = lead_in.pop() else ""
+  keyboard.ask(lead_in, last_line, type_ahead) catch NoTerminal(_) {
+    for line in lead_in { Console.print(line) }
+
+    // A pipe gives all of its answers ahead.
+    if type_ahead is :dropped and Terminal.is_terminal(:input) {
+      _ = tasks.sleep(50ms)  // The lead-in may have to get through a program such as tee.
+      keyboard.drop_typed_keys()
+    }
+
+    Console.print(last_line)
+    read_answer()
+  }
 }
 
 fn read_answer() -> Text? {

@@ -69,6 +69,17 @@ def check_no_answer_typed_ahead(cancel):
         session.wait_for("Rolled back to off.")
 
 
+def check_yes_typed_ahead(command, early):
+    with Session(command, "--fail reset-release") as session:
+        session.press("on\rforce\r" + early)
+        session.wait_for("FAILED")
+        session.expect_no_step("", "[y/N]")
+        session.expect_no_step("es\r", "cut all power now")
+        session.expect_no_step("force\r", "[y/N]")
+        session.press("yes\r")
+        session.wait_for("Power was FORCED off.")
+
+
 for cancel in [ESC, CTRL_C, CTRL_D]:
     check_no_answer(DRAWN, cancel)
 for command in BY_LINES:
@@ -76,3 +87,7 @@ for command in BY_LINES:
         check_no_answer(command, cancel)
 for cancel in [ESC, CTRL_D]:
     check_no_answer_typed_ahead(cancel)
+for command in [DRAWN] + BY_LINES:
+    # The last is more than the terminal hands over at once.
+    for early in ["y\r", "y", "y\r" * 3000]:
+        check_yes_typed_ahead(command, early)
