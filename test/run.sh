@@ -34,6 +34,15 @@ printf 'on\nforce\n' | "$PROGRAM" --fail analog-on > unanswered
 rows unanswered | tail -n 1 | grep -q 'logic rail off'
 [ "$(grep -c FORCED unanswered)" = 0 ]
 
+# Input that can't be read is an error, and its plain end isn't.
+code=0
+"$PROGRAM" < . > unread 2> complaint || code=$?
+[ "$code" = 1 ]
+grep -q "can't read the answer" complaint
+[ -z "$(rows unread)" ]
+"$PROGRAM" < /dev/null > ended 2> complaint
+[ ! -s complaint ]
+
 # A signal at the menu powers the panel down before it ends the program.
 mkfifo answers
 : > stopped
