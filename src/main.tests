@@ -1,7 +1,9 @@
 // These tests run the real main on a simulated machine.
 import sim
+import sockets { FakeSignals }
+import system { FakeDisk, FakeEnv, FakeStdin, FakeStdout, FsError }
 import tasks
-import unix { SignalKind }
+import unix { FakeStderr, FakeTerminal, SignalKind }
 import extra/tui
 import server/scenarios {
   HostProcess, becomes_true, read_file, write_file, run_command, start_command,
@@ -459,6 +461,37 @@ test "whatever is typed before the warning appears, it waits for its own answer"
     expect screen(app).contains("FORCED") == (answer == "yes")
     app.signal(:kill)
   })
+}
+
+test "at any question, input that can't be read is an error, and its plain end isn't" (
+  reason: FsError?,
+  is_mid_line: Bool,
+)
+    with Terminal = FakeTerminal { attached: false },
+      Signals = FakeSignals.new(),
+      Env = FakeEnv.new(),
+      Stdin = FakeStdin.new([]),
+      Stdout = FakeStdout.new(),
+      Stderr = FakeStderr.new(),
+      Fs, Disk, FileInfo, FileControl = FakeDisk.new() {
+  question = each(Question.all)
+  input = question.lead_up + if is_mid_line and reason is not none { "y" } else { "" }
+  for byte in input.bytes { Stdin.read.answer_next(:ok([byte])) }
+  if reason is some(why) { Stdin.read.answer_next(:failed(why)) }
+  code = run_session([:backlight_on])
+
+  // A port never fails with :canceled, which stands for a stop.
+  is_error = reason is some(why) and why != :canceled
+  expect Log.line.calls.size == if is_error { 1 } else { 0 }
+  expect code == if is_error or question == :file_name { 1 } else { 0 }
+  failure: List<Text> = if question is :three_choices | :warning {
+    ["FAILED: backlight on"]
+  } else {
+    []
+  }
+
+  printed = Console.print.calls.map(call => call.args.t).join("\n")
+  expect events_in(printed) == power_up[..3] + failure + power_down[1..]
 }
 
 test "y and yes get past the warning in either case, on a terminal or not" with scenarios {
