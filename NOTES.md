@@ -10,8 +10,6 @@
 - **May a stop give up after 5 s?** It does, and leaves the panel as it stands, even between two
   states. That takes about 50 failures on the way down, or output that nobody is reading. With no
   limit, only SIGKILL could end a program that's stuck.
-- **Is input that can't be read an error?** It's reported and counts as no answer, so the exit code
-  is 0. It could be 1, so that a script would notice.
 
 ## Rules that must always hold
 1. The backlight is never on unless both rails are up and reset was released at least its minimum
@@ -58,5 +56,6 @@
   aren't UTF-8 become U+FFFD.
 - A replay only prints. It keeps the recorded pace, but waits at most 1 s between rows.
 - A saved timeline that ends between two states is refused.
-- The exit code is 1 if a file can't be replayed or the session's last `save` saved nothing, and 2
-  for a wrong option. It's 101 if output was lost, as on a full disk.
+- Input that can't be read is reported, and counts as no answer. Its plain end is no error.
+- The exit code is 1 if any answer couldn't be read, a file can't be replayed or the session's last
+  `save` saved nothing, and 2 for a wrong option. It's 101 if output was lost, as on a full disk.

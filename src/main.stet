@@ -7,7 +7,7 @@ import sockets
 import ./board { Board, SimulatedBoard }
 import ./operator { Person }
 import ./panel { Step }
-import ./questions
+import ./questions { InputErrors, InputLog }
 import ./recording
 import ./recovery { Operator }
 import ./replay
@@ -48,10 +48,12 @@ fn run_session(faults: List<Step>) -> u8 {
       and questions.spells_yes(answer)
   }
 
-  var sequencer = Sequencer()
-  with Board = SimulatedBoard(faults), Operator = Person {} {
-    if session.run(edit sequencer) { 0 } else { 1 }
+  var sequencer = Sequencer(), input = InputLog()
+  is_ok = with InputErrors = edit input, Board = SimulatedBoard(faults), Operator = Person {} {
+    session.run(edit sequencer)
   }
+
+  if is_ok and not input.has_errors { 0 } else { 1 }
 }
 
 fn replay_file(path: Path) -> u8 {

@@ -10,6 +10,22 @@ import terminal { NoTerminal }
 import ./keyboard { TypeAhead }
 import ./menu { Choice }
 
+// Input that can't be read is no answer, but the session has to know that it happened.
+pub port InputErrors {
+  report(reason: LogLine)
+}
+
+pub type InputLog { pub readonly has_errors: Bool = false }
+
+pub fn InputLog.new() -> InputLog { InputLog {} }
+
+pub InputLog is InputErrors {
+  fn report(edit self, reason: LogLine) {
+    Log.line("can't read the answer: {reason}")
+    @has_errors = true
+  }
+}
+
 // Returns the index of the choice.
 pub fn choose(question: Str, choices: [Choice]) -> Size? {
   proved require not choices.is_empty()
@@ -19,7 +35,7 @@ pub fn choose(question: Str, choices: [Choice]) -> Size? {
       NoTerminal(_) => choose_by_word(question, choices)
       Interrupted(_) => none
       system.FsError(reason) => {
-        report_unreadable("{reason}")
+        InputErrors.report("{reason}")
         none
       }
     }
@@ -62,7 +78,7 @@ expect not ["", "n", "ye", "yes?", "yes no", "force", "1"].any(answer => is_yes(
 // Asks for a line of text. A blank one is no answer.
 pub fn ask(question: Str, type_ahead: TypeAhead = :kept) -> Text? {
   typed = ask_anywhere(question, type_ahead) catch e {
-    if e is system.FsError(reason) { report_unreadable("{reason}") }
+    if e is system.FsError(reason) { InputErrors.report("{reason}") }
     none
   }
 
@@ -90,7 +106,7 @@ fn ask_anywhere(question: Str, type_ahead: TypeAhead) -> Text? {
 
 fn read_answer() -> Text? {
   line = read_line() catch e {
-    if e.reason is not :canceled { report_unreadable("{e.reason}") }
+    if e.reason is not :canceled { InputErrors.report("{e.reason}") }
     return none
   }
 
@@ -104,5 +120,3 @@ fn read_line() -> List<u8>? {
   line = try io.read_stdin_chunk()
   if line.ends_with("\n") and not keyboard.has_cancel(line) { line } else { none }
 }
-
-fn report_unreadable(reason: LogLine) { Log.line("can't read the answer: {reason}") }
