@@ -80,6 +80,12 @@ def check_yes_typed_ahead(command, early):
         session.wait_for("Power was FORCED off.")
 
 
+def check_unreadable():
+    with Session('TERM=xterm "$PROGRAM" 0> /dev/tty; echo "exit code $?"') as session:
+        session.expect_no_step("on\r", "can't read the answer")
+        session.expect_no_step("", "exit code 1\r")
+
+
 for cancel in [ESC, CTRL_C, CTRL_D]:
     check_no_answer(DRAWN, cancel)
 for command in BY_LINES:
@@ -91,3 +97,4 @@ for command in [DRAWN] + BY_LINES:
     # The last is more than the terminal hands over at once.
     for early in ["y\r", "y", "y\r" * 3000]:
         check_yes_typed_ahead(command, early)
+check_unreadable()
