@@ -166,5 +166,8 @@ fn run(drops_stray_enter: Bool, view: fn(edit ui.ViewProvider)) {
     uses_alt: false,  // Otherwise an Esc is lost if another key follows it quickly.
   }
 
-  _ = terminal.prompt(screen => with ScreenIo = screen { ui.run_without_undo(options, view) })
+  ending = terminal.prompt(screen => with ScreenIo = screen { ui.run_without_undo(options, view) })
+
+  // The view can't tell a read that failed from the end of the input, so this reads again to see.
+  if ending is :interrupted and not tasks.is_canceled() { drop_typed_keys() }
 }
