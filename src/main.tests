@@ -145,6 +145,21 @@ test "a rollback returns to standby, if that's where it began" with scenarios {
   })
 }
 
+test "a backlight that fails to go off is asked about before any other step" with scenarios {
+  with_machine(() => {
+    output = output_of("--fail backlight-off", "on\nstandby\nback\nquit\n")
+    expect output.contains("""
+      FAILED: backlight off
+      The step "backlight off" failed. What now?
+        retry    try it again, and head for [standby]
+        back     turn around, and head for [on]
+        force    cut all power now
+      Rolled back to on.
+      """)
+    expect events_in(output) == power_up + ["FAILED: backlight off"] + power_down
+  })
+}
+
 test "rolling back the last power-down keeps the session open" with scenarios {
   with_machine(() => {
     output = output_of("--fail reset-assert", "on\nquit\nback\nquit\n")

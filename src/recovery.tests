@@ -57,6 +57,17 @@ test "a retry carries on from the step that failed" with Board = SimulatedBoard(
     == [Stall { step: :analog_on, goal: :on, other_end: :off }]
 }
 
+test "whichever step fails, no other is taken until the operator has been asked"
+    with Board = SimulatedBoard([each(Step.all)]) {
+  Operator.choose_recovery.answer_next(:retry)
+  var sequencer = powered_on()
+  expect run_transition(edit sequencer, :on, :off) == :reached(:off)
+  expect Operator.choose_recovery.calls.size == 1
+  expect before Board.drive {
+    after Board.drive returned :failed { Operator.choose_recovery called }
+  }
+}
+
 test "a power-up rolls back in order, on request or if nobody answers"
     with Board = SimulatedBoard([:reset_release]) {
   var sequencer = Sequencer()
