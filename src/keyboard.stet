@@ -13,11 +13,11 @@ const bold = Style { bold: true }
 // What becomes of the keys that were typed before a question appeared.
 pub type TypeAhead = kept | dropped
 
-// Returns the index of the choice, or none if there's no answer.
-pub fn choose(question: Str, choices: [Choice]) -> Size? {
+// Returns the word of the choice, or none if there's no answer.
+pub fn choose(question: Str, choices: [Choice]) -> Text? {
   proved require not choices.is_empty()
 
-  var menu = Menu(choices), answer: Size? = none
+  var menu = Menu(choices), answer: Text? = none
   run(drops_stray_enter: false, (edit provider) => with ui.View = edit provider {
     ui.intercept_keys(event => {
       match event {
@@ -30,14 +30,14 @@ pub fn choose(question: Str, choices: [Choice]) -> Size? {
     })
 
     if answer_field(question, edit menu.typed) {
-      answer = menu.pick()
-      if answer is some(index) {
-        echo(question, choices[index].label())
+      if menu.pick() is some(index) {
+        answer = menu.choices[index].word
+        echo(question, menu.choices[index].label())
         ui.quit()
       } else {
         echo(question, menu.typed)
         ui.print(reminder(choices))
-        menu = Menu(choices)
+        menu.clear_answer()
       }
     }
 

@@ -33,6 +33,11 @@ pub fn Menu.move(edit self, rows: i8) {
   @typed = ""
 }
 
+pub fn Menu.clear_answer(edit self) {
+  @reached = none
+  @typed = ""
+}
+
 // The index of the choice that Enter would pick.
 pub fn Menu.pick(self) -> Size? {
   if @typed.is_empty() { @reached } else { find_word(@choices, @typed) }

@@ -30,9 +30,9 @@ pub InputLog is InputErrors {
 pub fn choose(question: Str, choices: [Choice]) -> Size? {
   proved require not choices.is_empty()
 
-  keyboard.choose(question, choices) catch e {
+  word = keyboard.choose(question, choices) catch e {
     match e {
-      NoTerminal(_) => choose_by_word(question, choices)
+      NoTerminal(_) => return choose_by_word(question, choices)
       Interrupted(_) => none
       system.FsError(reason) => {
         InputErrors.report("{reason}")
@@ -40,6 +40,8 @@ pub fn choose(question: Str, choices: [Choice]) -> Size? {
       }
     }
   }
+
+  menu.find_word(choices, try word)
 }
 
 fn choose_by_word(question: Str, choices: [Choice]) -> Size? {
