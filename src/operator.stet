@@ -15,6 +15,8 @@ pub data Person {}
 
 pub Person is Operator {
   fn choose_recovery(self, stall: Stall) -> Operator.choose_recovery {
+    claim questions.choose called
+
     choices = [
       Choice { word: "retry", meaning: "try it again, and head for [{stall.goal.name}]" },
       Choice { word: "back", meaning: "turn around, and head for [{stall.other_end.name}]" },

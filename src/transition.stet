@@ -55,6 +55,9 @@ pub spec fn is_undisturbed() -> Bool {
   Board.drive never returned :failed and is_stopping never returned true
 }
 
+// It has been noticed that the program is being stopped.
+pub spec fn is_stopped() -> Bool { is_stopping returned true }
+
 // How many attempts have failed.
 pub spec fn failures() -> Int { Board.drive.calls.count(call => call.result == :failed) }
 
@@ -73,6 +76,10 @@ pub fn Transition.advance(edit self, edit sequencer: Sequencer) -> Step? {
       and @is_rolling_back == old @is_rolling_back
       and driven() == route(old sequencer.lines(), @goal())
   }
+
+  // Unless the program is being stopped, the first step that fails is the last, and is returned.
+  claim before Board.drive { is_stopped() or Board.drive never returned :failed }
+  claim is_stopped() or (result is not none) == Board.drive returned :failed
 
   // Apart from failures, it takes at most 8 steps: all the way up, and then all the way down.
   claim before Board.drive { Board.drive.calls.size < 8 + failures() }
