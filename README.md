@@ -21,6 +21,9 @@ press Enter. From a pipe, give one word on each line. The menu has `on`, `standb
 `save` and `quit`, and after a failure it has `retry`, `back` and `force`. Leaving powers the panel
 down in order.
 
+Esc, Ctrl-C and Ctrl-D are no answer, whatever you've typed. A menu can be answered ahead, but on a
+terminal the warning drops whatever was typed before it appeared.
+
 `--fail STEP` makes the next attempt at that step fail, and may be repeated. `--help` lists the
 steps. `--replay FILE` checks a saved timeline against the panel's rules, and plays it back.
 
@@ -50,6 +53,8 @@ line as it was. The simulated board is proved to. They also trust the clock and 
   plan's rows is only tested.
 - A transition that ends has reached its target, put the lines back as they stood when it began, or
   been forced off. A session that ends without being killed leaves the panel off.
+- Unless the program is being stopped, you're asked what to do after every failed step, before any
+  other step is taken. Showing that menu, and noticing a stop, are only tested.
 - A transition makes at most 8 attempts, and 8 more after each one that fails, and each failure of
   the simulated board uses up one of its faults. Once you've picked one of a failure's three
   choices, they're only offered again if it was `force` and you didn't say yes. That each wait for a
@@ -71,6 +76,10 @@ cut short, which Stet's library says can't happen.
 ## What's only tested
 
 - The menus, and that each choice does what it says, including `retry`, `back` and no answer.
+  Generated keys check that a terminal's menus act only on a whole word or an arrow's choice.
+- That Esc, Ctrl-C and Ctrl-D take back what was typed, and that a terminal drops what was typed
+  before the warning. These are tried with generated keys, and on a real pseudo-terminal.
+- That input that can't be read makes the exit code 1.
 - The printed rows and messages, and the pace of a replay.
 - Powering down at a signal, at a closed output pipe or at the end of the input. Nothing can be read
   from a closed pipe, so there the tests know the steps only by how long they take.
