@@ -1,25 +1,36 @@
 # Notes
 
 ## Open questions
-- **Is it enough that a terminal that can't be drawn on is read by lines?** That's so with
-  `TERM=dumb` or `2>&1 | tee`. There the arrows pick nothing, an Esc takes effect at Enter, and
-  Ctrl-C is SIGINT, so it powers down and ends the program. The rules below still hold.
+- **With `--replay` and `--panel`, should a saved datasheet that breaks the rules still be refused?**
+  It is, since the file is damaged, though the given datasheet would have taken its place.
 
 ## Rules that must always hold
 1. The backlight is never on unless both rails are up and reset was released at least its minimum
    delay earlier.
 2. Powering down reverses the power-up order.
-3. No step comes sooner after the change before it than its minimum delay, going up or coming down.
+3. No step comes sooner after the change before it than the datasheet in use allows, going up or
+   coming down. Without a datasheet, that's the built-in delays.
 4. A transition that stops partway always ends in a state the panel allows: off, standby or on.
 5. Power is only forced off after I've said yes to the warning, and the timeline marks it as forced.
-6. The timeline shows what really happened to the panel, and a saved one replays the same.
+6. The timeline shows what really happened to the panel, and a saved one replays with the same rows
+   and marks, without the datasheet's file.
 7. A menu acts only on a choice that I spelled out in full or moved to with the arrow keys.
 8. On a terminal, power is only forced off by a yes that I typed after the warning appeared, and
    didn't take back.
 9. Unless the program is being stopped, I'm asked after every failed step, before any other step is
    taken.
+10. A datasheet is used whole or refused, and never filled in from the built-in delays.
+11. A row is marked LATE exactly when its step was done past its maximum.
 
 ## Other rules
+- A datasheet's words are in lower case, and only spaces and tabs separate them. A byte-order mark,
+  a carriage return with no line feed after it and a tab inside the name are all refused. A comment
+  may hold any bytes, and a number may have leading zeros.
+- A datasheet that's refused gives exit code 2, even if the `--replay` file is bad too.
+- A maximum counts from the last step that was done, in either direction, to when the board finished
+  this one. So failed attempts and time at the questions count. Exactly the maximum isn't late.
+- A late step is still taken. Failed attempts and forced power-offs are never late.
+- A wait can overrun by about a millisecond, so a maximum that close to its minimum may be missed.
 - A session starts with the panel off, and counts it as having just gone off.
 - A failed attempt and a forced power-off both count as a change, so the next step waits its whole
   delay after them. A forced power-off has no delay of its own, and can't fail.
@@ -28,6 +39,8 @@
   with the words, and asks again.
 - Up and Down start from a menu's first choice, and wrap around. An arrow clears what was typed,
   and whatever is typed after an arrow counts in its place.
+- A terminal that can't be drawn on, as with `TERM=dumb` or `2>&1 | tee`, is read by lines. There
+  the arrows pick nothing, an Esc takes effect at Enter, and Ctrl-C is SIGINT.
 - Only `y` or `yes`, in either case, answers the warning. Anything else leaves the power alone,
   and goes back to the three choices.
 - On a terminal, all that was typed before the warning is dropped, even answers that were meant for
@@ -45,13 +58,22 @@
 - Turning back from the power-down that `quit` began keeps the session open.
 - SIGINT, SIGTERM, SIGHUP, SIGQUIT, SIGXCPU or a closed output pipe powers the panel down in order,
   with no questions, and then ends the program. No line is raised after the stop, and a second
-  Ctrl-C doesn't cut it short. A closed pipe is only noticed at a print. The program is killed if
-  it's still running 5 s after the stop, which leaves the panel as it stands.
+  Ctrl-C doesn't cut it short. A closed pipe is only noticed at a print.
+- A stop waits out every delay and every `--fail` that's left. The program is killed, which leaves
+  the panel as it stands, only if it runs 5 s longer than the longest power-down that the session
+  could need. That's the one from on, with all of its `--fail`s, and 10 ms to spare for each attempt.
 - `save` writes JSON to a new file in the working folder, and never replaces a file. It holds the
   timeline so far, so choose `off` first to include the last power-down. Any bytes in the name that
   aren't UTF-8 become U+FFFD.
+- A save holds the session's datasheet, if it has one. A file without one goes by the built-in
+  delays. A file with one is refused if it has an unknown field, which may be a misspelled maximum.
+- With `--replay` and `--panel`, the given datasheet takes the saved one's place. Every attempt that
+  came too soon by it is listed, failed ones included, and nothing is played. Any other fault in the
+  events is only reported if none came too soon.
+- The `Datasheet:` line isn't printed for a file that's refused, or by the menu's `replay`.
 - A replay only prints. It keeps the recorded pace, but waits at most 1 s between rows.
 - A saved timeline that ends between two states is refused.
 - Input that can't be read is reported, and counts as no answer. Its plain end is no error.
 - The exit code is 1 if any answer couldn't be read, a file can't be replayed or the session's last
-  `save` saved nothing, and 2 for a wrong option. It's 101 if output was lost, as on a full disk.
+  `save` saved nothing, and 2 for a wrong option or datasheet. Otherwise it's 101 if output was lost,
+  as on a full disk, or else 1 if any row was late. A stop ends the program by its signal.
