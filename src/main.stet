@@ -5,6 +5,7 @@ import cli
 import io
 import sockets
 import ./board { Board, SimulatedBoard }
+import ./datasheet { built_in }
 import ./operator { Person }
 import ./panel { Step }
 import ./questions { InputErrors, InputLog }
@@ -48,7 +49,7 @@ fn run_session(faults: List<Step>) -> u8 {
       and questions.spells_yes(answer)
   }
 
-  var sequencer = Sequencer(), input = InputLog()
+  var sequencer = Sequencer(built_in), input = InputLog()
   is_ok = with InputErrors = edit input, Board = SimulatedBoard(faults), Operator = Person {} {
     session.run(edit sequencer)
   }

@@ -1,4 +1,4 @@
-// The invented panel's datasheet: its lines, its states, and the order and delays of its steps.
+// The panel's lines, its states, and the order of its steps.
 
 // The four lines, in power-up order.
 pub data Lines {
@@ -15,30 +15,16 @@ pub table State | height: Int {
   on            | 4
 }
 
-// A change to one line. `delay` is the least time that has to pass after the change before it.
-pub table Step  | delay: Duration | label: Str {
-  logic_on      | 500ms           | "logic rail on"
-  analog_on     | 10ms            | "analog rail on"
-  reset_release | 20ms            | "reset released"
-  backlight_on  | 120ms           | "backlight on"
-  backlight_off | 5ms             | "backlight off"
-  reset_assert  | 50ms            | "reset asserted"
-  analog_off    | 100ms           | "analog rail off"
-  logic_off     | 30ms            | "logic rail off"
-}
-
-// The code and the other claims all read the table above, so this ties it to the one in README.md.
-claim every step: Step {
-  step.delay == match step {
-    :logic_on => 500ms
-    :analog_on => 10ms
-    :reset_release => 20ms
-    :backlight_on => 120ms
-    :backlight_off => 5ms
-    :reset_assert => 50ms
-    :analog_off => 100ms
-    :logic_off => 30ms
-  }
+// A change to one line.
+pub table Step  | label: Str {
+  logic_on      | "logic rail on"
+  analog_on     | "analog rail on"
+  reset_release | "reset released"
+  backlight_on  | "backlight on"
+  backlight_off | "backlight off"
+  reset_assert  | "reset asserted"
+  analog_off    | "analog rail off"
+  logic_off     | "logic rail off"
 }
 
 pub table State.lines(self) -> Lines {

@@ -1,6 +1,7 @@
 // A timeline as a JSON file.
 
 import json { Json }
+import ./datasheet { built_in }
 import ./timeline { Entry, Event, Refusal, Timeline }
 
 data Recording { events: List<Recorded> }
@@ -49,7 +50,7 @@ fn Recording.checked_timeline(self) -> Timeline {
     }
   }
 
-  var timeline = Timeline()
+  var timeline = Timeline(built_in)
   for index, recorded in @events {
     invariant timeline.entries.size == index
 

@@ -7,7 +7,7 @@ const analog_failed = `{"at_micros":510001,"event":{"failed":"analog_on"}}`
 const forced = `{"at_micros":2000000,"event":"forced_off"}`
 
 test "a file keeps each event's time, and marks a forced power-off" {
-  var timeline = Timeline()
+  var timeline = Timeline(built_in)
   timeline.add(500ms, :done(:logic_on))
   timeline.add(510_001us, :failed(:analog_on))
   timeline.add(2s, :forced_off)
@@ -23,13 +23,13 @@ fn Timeline.add_after(edit self, gap: Duration, event: Event) { @add(@latest().a
 fn Timeline.make(edit self, move: Move, extra: Duration) {
   match move {
     :reach(goal) => while @lines().next_step(goal) is some(step) {
-      @add_after(step.delay + extra, :done(step))
+      @add_after(@delays.minimum(step) + extra, :done(step))
     }
     :step_toward(goal) => if @lines().next_step(goal) is some(step) {
-      @add_after(step.delay + extra, :done(step))
+      @add_after(@delays.minimum(step) + extra, :done(step))
     }
     :fail_toward(goal) | :force_toward(goal) => if @lines().next_step(goal) is some(step) {
-      @add_after(step.delay + extra, :failed(step))
+      @add_after(@delays.minimum(step) + extra, :failed(step))
       if move is :force_toward(_) { @add_after(extra, :forced_off) }
     }
   }
@@ -39,7 +39,7 @@ test "any timeline reads back the same, with its failures and forced power-offs"
   moves: List<(Move, u32)>,
   end: State,
 ) {
-  var timeline = Timeline()
+  var timeline = Timeline(built_in)
   for (move, extra_micros) in moves { timeline.make(move, Int(extra_micros) * 1us) }
   if timeline.lines().state() is none {
     expect decode(encode(timeline)) fails Impossible.ends_partway

@@ -2,6 +2,8 @@ import sim
 import sockets
 import tasks
 import ./board { SimulatedBoard }
+import ./datasheet { built_in }
+import ./samples { Numbers, delays_of }
 import ./timeline { Event }
 
 // Gives no answer, unless a test has set one.
@@ -19,7 +21,7 @@ fn events(sequencer: Sequencer) -> List<Event> {
 }
 
 fn powered_on() -> Sequencer {
-  var sequencer = Sequencer()
+  var sequencer = Sequencer(built_in)
   expect run_transition(edit sequencer, :off, :on) == :reached(:on)
   sequencer
 }
@@ -70,7 +72,7 @@ test "whichever step fails, no other is taken until the operator has been asked"
 
 test "a power-up rolls back in order, on request or if nobody answers"
     with Board = SimulatedBoard([:reset_release]) {
-  var sequencer = Sequencer()
+  var sequencer = Sequencer(built_in)
   Operator.choose_recovery.answer_next(each(:turn_around, :no_answer, :canceled, :malformed))
   expect run_transition(edit sequencer, :off, :on) == :rolled_back(:off)
   expect events(sequencer)[2..] == [:failed(:reset_release), :done(:analog_off), :done(:logic_off)]
@@ -102,7 +104,7 @@ test "a rollback that fails can turn around again"
 
 test "a yes forces power off at once, and the timeline marks it"
     with Board = SimulatedBoard([:backlight_on]) {
-  var sequencer = Sequencer()
+  var sequencer = Sequencer(built_in)
   Operator.choose_recovery.answer_next(:force_off)
   Operator.confirm_force_off.answer_next(:yes)
   expect run_transition(edit sequencer, :off, :on) == :forced_off
@@ -131,6 +133,7 @@ type FragileBoard {
   outcomes: List<Bool>,
   busy_ms: List<u8>,
   changed_at: MonotonicTime,
+  numbers: Numbers? = none,  // These take the place of the delays in `wiring`.
   raised: List<Text> = [],
   changes: List<(MonotonicTime, Event)> = [],
 }
@@ -157,7 +160,8 @@ fn FragileBoard.change(edit self, event: Event) {
 
 FragileBoard is Board {
   fn drive(edit self, step: Step) -> Board.drive {
-    (line, is_up, delay) = wiring(step)
+    (line, is_up, built_in_delay) = wiring(step)
+    delay = @numbers.map(given => given.timing(step).min_ms.units * 1us) else built_in_delay
     expect Clock.monotonic() - @changed_at >= delay
     expect not (is_up and tasks.is_canceled())
     expect line == if is_up { power_up_order[@raised.size] } else { @raised[@raised.size - 1] }
@@ -195,7 +199,7 @@ test "a delay counts from the end of a slow step, a slow failure or a slow cut o
   Operator.choose_recovery.answer_next(:retry)
   Operator.choose_recovery.answer_next(:force_off)
   Operator.confirm_force_off.answer_next(:yes)
-  var sequencer = Sequencer()
+  var sequencer = Sequencer(built_in)
   expect run_transition(edit sequencer, :off, :on) == :forced_off
   expect sequencer.attempt(:logic_on)
   expect events(sequencer)
@@ -210,12 +214,13 @@ test "whatever fails and whatever the answers, the panel is unharmed and ends in
   busy_ms: List<u8>,
   choices: List<Operator.choose_recovery>,
   confirmations: List<Operator.confirm_force_off>,
-) with Board = FragileBoard { outcomes, busy_ms, changed_at: Clock.monotonic() } {
+  numbers: Numbers?,
+) with Board = FragileBoard { outcomes, busy_ms, changed_at: Clock.monotonic(), numbers } {
   for choice in choices { Operator.choose_recovery.answer_next(choice) }
   for answer in confirmations { Operator.confirm_force_off.answer_next(answer) }
 
   began = Clock.monotonic()
-  var sequencer = Sequencer(), state = State.off
+  var sequencer = Sequencer(delays_of(numbers)), state = State.off
   for target in targets {
     state = run_transition(edit sequencer, state, target).state()
     expect Board.read_lines() == state.lines()
@@ -237,8 +242,9 @@ test "stopped at any moment, a transition raises no line, keeps its delays and e
   outcomes: List<Bool>,
   busy_ms: List<u8>,
   choices: List<Operator.choose_recovery>,
-) with Board = FragileBoard { outcomes, busy_ms, changed_at: Clock.monotonic() } {
-  var sequencer = Sequencer()
+  numbers: Numbers?,
+) with Board = FragileBoard { outcomes, busy_ms, changed_at: Clock.monotonic(), numbers } {
+  var sequencer = Sequencer(delays_of(numbers))
   origin = run_transition(edit sequencer, :off, start).state()
   for choice in choices { Operator.choose_recovery.answer_next(choice) }
   end = tasks.cancel_when(
@@ -252,7 +258,7 @@ test "stopped at any moment, a transition raises no line, keeps its delays and e
 
 test "stopped during its last delay, a power-up comes all the way down"
     with Board = SimulatedBoard([]) {
-  var sequencer = Sequencer()
+  var sequencer = Sequencer(built_in)
   outcome = tasks.cancel_when(
     () => run_transition(edit sequencer, :off, :on),
     () => { _ = tasks.sleep(600ms) },

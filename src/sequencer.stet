@@ -2,23 +2,27 @@
 
 import tasks
 import ./board { Board }
+import ./datasheet { Delays }
 import ./panel { Lines, Step }
 import ./timeline { Event, Timeline }
 
 // It can't be copied, since a copy's timeline would miss what the other did to the board.
 pub unique type Sequencer { started: MonotonicTime, pub readonly timeline: Timeline }
-  // Times always count from the same moment, and no entry is changed or lost.
+  // Times always count from the same moment, the delays stay the same, and no entry is changed or
+  // lost.
   claim every method {
-    @started == old @started and (old @timeline).entries.is_prefix_of(@timeline.entries)
+    @started == old @started
+      and identical(@timeline.delays, old @timeline.delays)
+      and (old @timeline).entries.is_prefix_of(@timeline.entries)
   }
 
 // The panel has to be off.
-pub fn Sequencer.new() -> Sequencer {
+pub fn Sequencer.new(take delays: Delays) -> Sequencer {
   // The first delay counts from now.
   claim last Clock.monotonic returned now and result.started == now
-  claim result.timeline.entries.is_empty()
+  claim result.timeline.entries.is_empty() and identical(result.timeline.delays, old delays)
 
-  Sequencer { started: Clock.monotonic(), timeline: Timeline() }
+  Sequencer { started: Clock.monotonic(), timeline: Timeline(delays) }
 }
 
 pub fn Sequencer.lines(self) -> Lines { @timeline.lines() }
@@ -26,7 +30,7 @@ pub fn Sequencer.lines(self) -> Lines { @timeline.lines() }
 // Returns when the step's delay has passed, or sooner if the program is stopped.
 pub fn Sequencer.sleep_until_due(self, step: Step) {
   waited = Clock.monotonic() - @started - @timeline.latest().at
-  _ = tasks.sleep(max(step.delay - waited, 0s))
+  _ = tasks.sleep(max(@timeline.delays.minimum(step) - waited, 0s))
 }
 
 // Returns the time into the session, once at least `delay` has passed since the latest change.
@@ -62,7 +66,7 @@ pub fn Sequencer.attempt(edit self, step: Step) -> Bool {
   claim before Board.drive(driven) {
     driven == step
       and last Clock.monotonic returned now
-      and now - old @started - (old @timeline).latest().at >= step.delay
+      and now - old @started - (old @timeline).latest().at >= (old @timeline).delays.minimum(step)
   }
 
   // The timeline gains one entry, which says what the board answered.
@@ -75,11 +79,12 @@ pub fn Sequencer.attempt(edit self, step: Step) -> Bool {
   claim after Board.drive returned _ { Clock.monotonic called }
   claim last Clock.monotonic returned now and @timeline.latest().at == now - old @started
 
-  _ = @wait_out(step.delay)
+  delay = @timeline.delays.minimum(step)
+  _ = @wait_out(delay)
   is_done = Board.drive(step) is :done
 
   // The next delay has to count from when the board finished, so the clock is read again.
-  @record(@wait_out(step.delay), if is_done { :done(step) } else { :failed(step) })
+  @record(@wait_out(delay), if is_done { :done(step) } else { :failed(step) })
   is_done
 }
 

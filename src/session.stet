@@ -3,6 +3,8 @@
 import io
 import tasks
 import ./board { Board }
+import ./datasheet { Delays }
+import ./millis { in_short_ms }
 import ./panel { Lines, State, Step }
 import ./menu { Choice }
 import ./questions
@@ -40,12 +42,14 @@ fn choose_action(state: State) -> Action {
   Action.all[questions.choose("What next?", choices) else return :quit]
 }
 
-fn plan_row(step: Step) -> Text { "  wait {step.delay.ms()} ms, {step.label}" }
+fn plan_row(delays: Delays, step: Step) -> Text {
+  "  wait {in_short_ms(delays.minimum(step))} ms, {step.label}"
+}
 
-fn print_plan(steps: [Step]) {
-  claim Console.print.calls.map(call => call.args.t) == steps.map(step => plan_row(step))
+fn print_plan(delays: Delays, steps: [Step]) {
+  claim Console.print.calls.map(call => call.args.t) == steps.map(step => plan_row(delays, step))
 
-  for step in steps { Console.print(plan_row(step)) }
+  for step in steps { Console.print(plan_row(delays, step)) }
 }
 
 // Returns the state that the panel ends in.
@@ -63,7 +67,7 @@ fn move_to(edit sequencer: Sequencer, state: State, target: State) -> State {
   // A plan is printed first. Unless a step fails or the program is stopped, the board gets just
   // those steps, in that order, and the panel reaches the target.
   claim before Board.drive { print_plan returned _ }
-  claim after print_plan(steps) returned _ { not is_undisturbed() or driven() == steps }
+  claim after print_plan(_, steps) returned _ { not is_undisturbed() or driven() == steps }
   claim if is_undisturbed() { result == target }
 
   if target == state {
@@ -72,7 +76,7 @@ fn move_to(edit sequencer: Sequencer, state: State, target: State) -> State {
   }
 
   Console.print("Plan, from {state.name} to {target.name}:")
-  print_plan(panel.plan(state.lines(), target))
+  print_plan(sequencer.timeline.delays, panel.plan(state.lines(), target))
   Console.print(heading)
   outcome = recovery.run_transition(edit sequencer, state, target)
   Console.print(match outcome {

@@ -1,5 +1,7 @@
 // The record of what was done to the panel. It can only hold what the panel's rules permit.
 
+import ./datasheet { Delays }
+import ./millis { in_ms }
 import ./panel { Lines, Step, is_in_order }
 
 pub type Event = done(Step) | failed(Step) | forced_off
@@ -18,11 +20,11 @@ pub table Refusal | message: LogLine {
 const start = Entry { at: 0s, event: :done(:logic_off), lines: Lines {} }
 
 // A failed step counts as a change, since its line may have glitched.
-fn Entry.refuses(self, at: Duration, event: Event) -> Refusal? {
+fn Entry.refuses(self, delays: Delays, at: Duration, event: Event) -> Refusal? {
   match event {
     :done(step) | :failed(step) => {
       if not @lines.permits(step) { return :out_of_order }
-      if at - @at < step.delay { return :too_soon }
+      if at - @at < delays.minimum(step) { return :too_soon }
     }
     :forced_off => {
       if @event is not :failed(_) { return :nothing_failed }
@@ -45,13 +47,13 @@ spec fn entry_before(entries: [Entry], index: Int) -> Entry {
   if 0 < index <= entries.size { entries[index - 1] } else { start }
 }
 
-spec fn may_follow(previous: Entry, entry: Entry) -> Bool {
+spec fn may_follow(delays: Delays, previous: Entry, entry: Entry) -> Bool {
   match entry.event {
     :done(step) => previous.lines.permits(step)
-      and entry.at - previous.at >= step.delay
+      and entry.at - previous.at >= delays.minimum(step)
       and entry.lines == previous.lines.after(step)
     :failed(step) => previous.lines.permits(step)
-      and entry.at - previous.at >= step.delay
+      and entry.at - previous.at >= delays.minimum(step)
       and entry.lines == previous.lines
     :forced_off => previous.event is :failed(_)
       and entry.at >= previous.at
@@ -59,9 +61,11 @@ spec fn may_follow(previous: Entry, entry: Entry) -> Bool {
   }
 }
 
-pub type Timeline { pub readonly entries: List<Entry> = [] }
+pub type Timeline { pub readonly delays: Delays, pub readonly entries: List<Entry> = [] }
+  claim every method { identical(@delays, old @delays) }
+
   // Each step comes in its turn, and no sooner than its delay.
-  claim every i, entry in @entries { may_follow(entry_before(@entries, i), entry) }
+  claim every i, entry in @entries { may_follow(@delays, entry_before(@entries, i), entry) }
   claim every entry in @entries { is_in_order(entry.lines) }
   claim every entry in @entries { 0s <= entry.at <= entry_before(@entries, @entries.size).at }
 
@@ -72,23 +76,23 @@ pub type Timeline { pub readonly entries: List<Entry> = [] }
     }
   }
 
-  // nor within 120 ms of any release of reset before it.
+  // nor within its minimum delay of any release of reset before it.
   claim every i, entry in @entries {
     every j in 0..=i {
       if entry.lines.backlight and @entries[j].event == :done(:reset_release) {
-        entry.at - @entries[j].at >= 120ms
+        entry.at - @entries[j].at >= @delays.minimum(:backlight_on)
       }
     }
   }
 
-pub fn Timeline.new() -> Timeline { Timeline {} }
+pub fn Timeline.new(take delays: Delays) -> Timeline { Timeline { delays } }
 
 pub fn Timeline.latest(self) -> Entry { @entries.last() else start }
 
 pub fn Timeline.lines(self) -> Lines { @latest().lines }
 
 pub fn Timeline.refuses(self, at: Duration, event: Event) -> Refusal? {
-  @latest().refuses(at, event)
+  @latest().refuses(@delays, at, event)
 }
 
 pub fn Timeline.add(edit self, at: Duration, event: Event) {
@@ -123,8 +127,4 @@ pub fn Timeline.gap_before(self, index: Size) -> Duration {
 
 fn state_note(lines: Lines) -> Text {
   if lines.state() is some(state) { " [{state.name}]" } else { "" }
-}
-
-fn in_ms(time: Duration) -> Text {
-  "{time.micros() / 1000}.{(time.micros() % 1000).zero_pad(3)}"
 }

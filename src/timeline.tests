@@ -1,5 +1,8 @@
+import ./datasheet { built_in }
+import ./samples { acme }
+
 fn in_standby() -> Timeline {
-  var timeline = Timeline()
+  var timeline = Timeline(built_in)
   timeline.add(500ms, :done(:logic_on))
   timeline.add(510ms, :done(:analog_on))
   timeline.add(530ms, :done(:reset_release))
@@ -7,7 +10,7 @@ fn in_standby() -> Timeline {
 }
 
 test "a step is refused until the last microsecond of its delay has passed" {
-  expect Timeline().refuses(499_999us, :done(:logic_on)) == :too_soon
+  expect Timeline(built_in).refuses(499_999us, :done(:logic_on)) == :too_soon
   expect in_standby().refuses(649_999us, :done(:backlight_on)) == :too_soon
   expect in_standby().refuses(650ms, :done(:backlight_on)) is none
   expect in_standby().refuses(579_999us, :done(:reset_assert)) == :too_soon
@@ -15,8 +18,18 @@ test "a step is refused until the last microsecond of its delay has passed" {
   expect in_standby().refuses(-1h, :done(:reset_assert)) == :too_soon
 }
 
+test "a datasheet's minimums take the place of the built-in ones, shorter or longer" {
+  var timeline = Timeline(acme())
+  expect timeline.refuses(199_999us, :done(:logic_on)) == :too_soon
+  timeline.add(200ms, :done(:logic_on))
+  expect timeline.refuses(200_499us, :failed(:analog_on)) == :too_soon
+  timeline.add(200_500us, :done(:analog_on))
+  expect timeline.refuses(240_499us, :done(:reset_release)) == :too_soon
+  expect timeline.refuses(240_500us, :done(:reset_release)) is none
+}
+
 test "a step is refused out of its turn, however late it comes" {
-  expect Timeline().refuses(1h, :done(:backlight_on)) == :out_of_order
+  expect Timeline(built_in).refuses(1h, :done(:backlight_on)) == :out_of_order
   expect in_standby().refuses(1h, :failed(:logic_off)) == :out_of_order
   expect in_standby().refuses(1h, :done(:reset_release)) == :out_of_order
 }

@@ -1,0 +1,39 @@
+// Datasheets for the other tests.
+import ./datasheet { Datasheet, Delays, Timing, may_have_maximum }
+import ./millis { Millis }
+import ./panel { Step }
+
+pub fn acme() -> Delays {
+  timings = Map.of_pairs([
+    (Step.logic_on, Timing { min_ms: 200, max_ms: none }),
+    (Step.analog_on, Timing { min_ms: 0.5, max_ms: 300 }),
+    (Step.reset_release, Timing { min_ms: 40, max_ms: none }),
+    (Step.backlight_on, Timing { min_ms: 250, max_ms: none }),
+    (Step.backlight_off, Timing { min_ms: 0, max_ms: none }),
+    (Step.reset_assert, Timing { min_ms: 15, max_ms: none }),
+    (Step.analog_off, Timing { min_ms: 60, max_ms: none }),
+    (Step.logic_off, Timing { min_ms: 25, max_ms: 400 }),
+  ])
+
+  Delays { datasheet: Datasheet { name: "ACME 7", timings } }
+}
+
+// Two numbers for each step, which can be generated. The smaller is the step's minimum.
+pub data Numbers { pairs: [(Millis, Millis?); 8] }
+
+pub fn Numbers.timing(self, step: Step) -> Timing {
+  (first, second) = @pairs[Int(step)]
+  if second is some(other) and may_have_maximum(step) {
+    return Timing { min_ms: min(first, other), max_ms: max(first, other) }
+  }
+
+  Timing { min_ms: first, max_ms: none }
+}
+
+pub fn delays_of(numbers: Numbers?) -> Delays {
+  datasheet = numbers.map(given => {
+    Datasheet { name: "Any", timings: Map.of(Step.all, step => (step, given.timing(step))) }
+  })
+
+  Delays { datasheet }
+}
