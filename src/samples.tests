@@ -3,6 +3,26 @@ import ./datasheet { Datasheet, Delays, Timing, may_have_maximum }
 import ./millis { Millis }
 import ./panel { Step }
 
+pub const acme_lines: List<Text> = [
+  "# rev B",
+  "name ACME 7",
+  "logic-on 200",
+  "analog-on 0.5 300",
+  "reset-release 40",
+  "backlight-on 250",
+  "backlight-off 0",
+  "reset-assert 15",
+  "analog-off 60",
+  "logic-off 25 400",
+]
+
+// Each change replaces one of the lines, which are numbered from 1.
+pub fn acme_file(changes: [(Int, Text)]) -> Text {
+  var lines = copy acme_lines
+  for (number, line) in changes { lines[number - 1] = line }
+  lines.join("\n") + "\n"
+}
+
 pub fn acme() -> Delays {
   timings = Map.of_pairs([
     (Step.logic_on, Timing { min_ms: 200, max_ms: none }),
