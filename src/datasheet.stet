@@ -74,3 +74,18 @@ pub fn Delays.minimum(self, step: Step) -> Duration {
     built_in_minimum(step)
   }
 }
+
+// The built-in delays have no maximums.
+pub fn Delays.maximum(self, step: Step) -> Duration? {
+  claim if @datasheet is some(sheet) {
+    sheet.timings.get(step) is some(timing) and result?.micros() == timing.max_ms?.units
+  } else {
+    result is none
+  }
+
+  @datasheet?.timing(step).max_ms?.duration()
+}
+
+pub fn Delays.announce(self) {
+  if @datasheet is some(sheet) { Console.print("Datasheet: {sheet.name}") }
+}

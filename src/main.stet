@@ -5,7 +5,8 @@ import cli
 import io
 import sockets
 import ./board { Board, SimulatedBoard }
-import ./datasheet { built_in }
+import ./datasheet { Delays, built_in }
+import ./datasheet_file
 import ./operator { Person }
 import ./panel { Step }
 import ./questions { InputErrors, InputLog }
@@ -19,6 +20,7 @@ import ./timeline { Timeline }
 // Steps a simulated display panel through off, standby and on.
 data Options {
   faults: List<Step>,  // make this step fail once; repeat it for more failures
+  panel: cli.File?,    // go by this datasheet's delays, and not the built-in ones
   replay: cli.File?,   // check a saved timeline and play it back
 } where replay is none or faults.is_empty(), "--fail can't be used with --replay"
 
@@ -38,9 +40,10 @@ claim never uses Timeline.add except [Sequencer.attempt, Sequencer.force_off, re
 // No file is ever replaced or removed.
 claim never uses files except [io.read, io.save_new]
 
-fn run_session(faults: List<Step>) -> u8 {
-  // One timeline covers the whole session.
+fn run_session(faults: List<Step>, delays: Delays) -> u8 {
+  // One timeline covers the whole session, and goes by these delays.
   claim Sequencer.new.calls.size == 1
+  claim before Sequencer.new(used) { identical(used, delays) }
 
   // Power is only cut if the latest question was the warning, and its answer was y or yes.
   claim before SimulatedBoard.cut_power {
@@ -49,7 +52,7 @@ fn run_session(faults: List<Step>) -> u8 {
       and questions.spells_yes(answer)
   }
 
-  var sequencer = Sequencer(built_in), input = InputLog()
+  var sequencer = Sequencer(delays), input = InputLog()
   is_ok = with InputErrors = edit input, Board = SimulatedBoard(faults), Operator = Person {} {
     session.run(edit sequencer)
   }
@@ -66,13 +69,25 @@ fn replay_file(path: Path) -> u8 {
   0
 }
 
+fn read_delays(panel: cli.File?) -> Delays {
+  file = panel else return built_in
+  Delays { datasheet: datasheet_file.parse(io.read(file.path())) }
+}
+
 fn main() -> u8 {
   options = cli.read<Options>("panel") catch e { return cli.report(e) }
+  delays = read_delays(options.panel) catch e {
+    return io.report(2, "can't use the datasheet: {e}")
+  }
+
   if options.replay is some(file) { return replay_file(file.path()) }
 
   // A signal cancels the session, which then powers the panel down before the program ends.
-  (code, received) =
-    sockets.until_signal([:int, :term, :hup, :quit, :xcpu], 5s, () => run_session(options.faults))
+  (code, received) = sockets.until_signal(
+    [:int, :term, :hup, :quit, :xcpu],
+    5s,
+    () => run_session(options.faults, delays),
+  )
   if received is some(signal) { Signals.exit_with_signal(signal) }
   code
 }

@@ -9,6 +9,7 @@ import server/scenarios {
   HostProcess, becomes_true, read_file, write_file, run_command, start_command,
 }
 import ./panel { State }
+import ./samples { acme_file }
 
 fn with_machine(scene: fn()) { scenarios.run(main, autostart: false, scene) }
 
@@ -493,7 +494,7 @@ test "at any question, input that can't be read is an error, and its plain end i
   input = question.lead_up + if is_mid_line and reason is not none { "y" } else { "" }
   for byte in input.bytes { Stdin.read.answer_next(:ok([byte])) }
   if reason is some(why) { Stdin.read.answer_next(:failed(why)) }
-  code = run_session([:backlight_on])
+  code = run_session([:backlight_on], built_in)
 
   // A port never fails with :canceled, which stands for a stop.
   is_error = reason is some(why) and why != :canceled
@@ -775,5 +776,85 @@ test "a bad file is refused before any of it is played" with scenarios {
     expect run.stderr == "can't replay the timeline: event 1: the step is out of order\n"
     expect run_command("--replay missing.json").exit_code == 1
     expect run_command("--replay bad.json --fail logic-on").exit_code == 2
+  })
+}
+
+fn rows_in(output: Str) -> List<Text> {
+  output.lines().filter(line => line.contains(" +")).map(row => "{row}")
+}
+
+fn gaps_in(output: Str) -> List<Text> { rows_in(output).map(row => "{row[13..25].trim()}") }
+
+test "a session names its datasheet first, and plans and waits by it" with scenarios {
+  with_machine(() => {
+    write_file("acme", acme_file([]))
+    sim.set_max_delay(0ms)
+    output = output_of("--panel acme", "on\nquit\n")
+    expect output.starts_with("Datasheet: ACME 7\n")
+    expect output.lines().filter(line => line.starts_with("  wait")) == [
+      "  wait 200 ms, logic rail on",
+      "  wait 0.5 ms, analog rail on (max 300 ms)",
+      "  wait 40 ms, reset released",
+      "  wait 250 ms, backlight on",
+      "  wait 0 ms, backlight off",
+      "  wait 15 ms, reset asserted",
+      "  wait 60 ms, analog rail off",
+      "  wait 25 ms, logic rail off (max 400 ms)",
+    ]
+
+    expect events_in(output) == power_up + power_down
+
+    // A simulated sleep lasts whole milliseconds, so 0.5 becomes 1.
+    expect gaps_in(output).join(" ")
+      == "+200.000 +1.000 +40.000 +250.000 +0.000 +15.000 +60.000 +25.000"
+
+    reversed = acme_file([(4, "analog-on 0.500 300.0 # T2")]).lines().reversed()
+    write_file("reversed", reversed.join("\r\n") + "\r\n")
+    expect output_of("--panel reversed", "on\nquit\n") == output
+  })
+}
+
+test "retries and rollbacks wait by the datasheet too" with scenarios {
+  with_machine(() => {
+    write_file("acme", acme_file([]))
+    output =
+      output_of("--panel acme --fail reset-release --fail reset-release", "on\nretry\nback\n")
+    expect events_in(output)[2..]
+      == ["FAILED: reset released", "FAILED: reset released"] + power_down[2..]
+    expect gaps_in(output)[2..] == ["+40.000", "+40.000", "+60.000", "+25.000"]
+  })
+}
+
+// Returns why the datasheet was refused.
+fn refusal_of(contents: Str) -> Text {
+  write_file("bad", contents)
+  run = run_command("--panel bad", input: "on\n")
+  expect run.exit_code == 2 and run.stdout == ""
+  expect run_command("--panel bad --replay missing.json") == run
+  "{run.stderr.strip_prefix("can't use the datasheet: ") else ""}"
+}
+
+test "a bad datasheet is refused before any menu or step" with scenarios {
+  with_machine(() => {
+    for numbers in ["0.0005", "-1", ".5", "1e3", "10ms", "10000.001", "20 10", "1 2 3", ""] {
+      expect refusal_of(acme_file([(4, "analog-on {numbers}")])).starts_with("line 4: ")
+    }
+
+    expect refusal_of(acme_file([(4, "vgh-on 5")])).starts_with("line 4: ")
+    expect refusal_of(acme_file([(3, "logic-on 200 900")])).starts_with("line 3: ")
+    expect refusal_of(acme_file([]) + "logic-on 200\n")
+      == "line 11: an earlier line already gave this entry\n"
+    expect refusal_of(acme_file([]).cut_text("analog-off").0)
+      == "it has no line for analog-off, logic-off\n"
+
+    run = run_command("--panel missing", input: "on\n")
+    expect run.exit_code == 2 and run.stdout == "" and run.stderr.contains("no such file")
+  })
+}
+
+test "without a datasheet, a session starts at its menu" with scenarios {
+  with_machine(() => {
+    output = output_of("", "on\nquit\n")
+    expect output.starts_with("\nPanel: off") and not output.contains("Datasheet")
   })
 }

@@ -43,7 +43,13 @@ fn choose_action(state: State) -> Action {
 }
 
 fn plan_row(delays: Delays, step: Step) -> Text {
-  "  wait {in_short_ms(delays.minimum(step))} ms, {step.label}"
+  limit = if delays.maximum(step) is some(maximum) {
+    " (max {in_short_ms(maximum)} ms)"
+  } else {
+    ""
+  }
+
+  "  wait {in_short_ms(delays.minimum(step))} ms, {step.label}{limit}"
 }
 
 fn print_plan(delays: Delays, steps: [Step]) {
@@ -115,6 +121,7 @@ pub fn run(edit sequencer: Sequencer) -> Bool {
   proved require sequencer.lines() == State.off.lines()
   claim sequencer.lines() == State.off.lines()
 
+  sequencer.timeline.delays.announce()
   var state = State.off, is_save_failed = false
   loop {
     // The menu is only ever shown with the panel at rest in one of its states.
