@@ -4,7 +4,8 @@ import ./millis { Millis }
 import ./panel { Step }
 
 // `min_ms` is the least time that has to pass after the change before a step.
-pub data Timing { min_ms: Millis, max_ms: Millis? } where min_ms <= (max_ms else min_ms)
+pub data Timing { min_ms: Millis, max_ms: Millis? }
+  where min_ms <= (max_ms else min_ms), "the maximum is below the minimum"
 
 // A name is the trimmed rest of a line, so it has no comment in it and no space at either end.
 pub fn is_name(name: [u8]) -> Bool {
@@ -21,10 +22,10 @@ pub fn may_have_maximum(step: Step) -> Bool {
 
 // Every datasheet keeps these rules, whichever file it was read from.
 pub data Datasheet { name: Text, timings: Map<Step, Timing> }
-  where is_name(name),
-    Step.all.all(step => {
-      timings.get(step) is some(timing) and (timing.max_ms is none or may_have_maximum(step))
-    })
+  where is_name(name), "the name has to be 1 to 40 printable ASCII characters, trimmed, with no #",
+    Step.all.all(step => timings.has(step)), "a step is missing",
+    timings.all((step, timing) => timing.max_ms is none or may_have_maximum(step)),
+    "a step that starts at rest has a maximum"
 
 fn Datasheet.timing(self, step: Step) -> Timing {
   claim @timings.get(step) == result

@@ -65,6 +65,7 @@ fn replay_file(path: Path) -> u8 {
     return io.report(1, "can't replay the timeline: {e}")
   }
 
+  timeline.delays.announce()
   replay.play(timeline)
   0
 }

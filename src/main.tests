@@ -858,3 +858,34 @@ test "without a datasheet, a session starts at its menu" with scenarios {
     expect output.starts_with("\nPanel: off") and not output.contains("Datasheet")
   })
 }
+
+test "a save holds the datasheet, and replays by it without its file" with scenarios {
+  with_machine(() => {
+    write_file("acme", acme_file([]))
+    live = output_of("--panel acme", "standby\nsave\nb.json\nquit\n")
+    write_file("acme", "")
+    replayed = output_of("--replay b.json", "")
+    expect replayed.starts_with("Datasheet: ACME 7\n")
+    expect rows_in(replayed) == rows_in(live)[..3]
+    expect gaps_in(replayed)[0] == "+200.000"
+
+    write_file("bad.json", (read_file("b.json") else "").replace("300.000", "0.1"))
+    run = run_command("--replay bad.json")
+    expect run.exit_code == 1 and run.stdout == ""
+    expect run.stderr.starts_with("can't replay the timeline: ")
+    expect run.stderr.contains("the maximum is below the minimum")
+  })
+}
+
+const old_file = `{"events":[{"at_micros":500000,"event":{"done":"logic_on"}},`
+  + `{"at_micros":510000,"event":{"done":"analog_on"}},`
+  + `{"at_micros":530000,"event":{"done":"reset_release"}},`
+  + `{"at_micros":650000,"event":{"done":"backlight_on"}}]}`
+
+test "an older file goes by the built-in delays" with scenarios {
+  with_machine(() => {
+    write_file("old.json", old_file)
+    output = output_of("--replay old.json", "")
+    expect events_in(output) == power_up and not output.contains("Datasheet")
+  })
+}

@@ -1,12 +1,17 @@
 // A timeline as a JSON file.
 
 import json { Json }
-import ./datasheet { built_in }
+import ./datasheet { Datasheet, Delays }
 import ./timeline { Entry, Event, Refusal, Timeline }
 
-data Recording { events: List<Recorded> }
+// A file with no datasheet goes by the built-in delays.
+data Recording { datasheet: Datasheet?, events: List<Recorded> }
 data Recorded { at_micros: Int, event: Event }
-Recording is Json { is_saved = true }
+
+Recording is Json {
+  is_saved = true
+  null_is_none = false
+}
 
 // A file that's well formed, but that no session could have saved. Events are numbered from 1.
 pub type Impossible = refused(number: Int, Refusal) | bad_time(number: Int) | ends_partway
@@ -32,27 +37,28 @@ spec fn Recorded.matches(self, entry: Entry) -> Bool {
 }
 
 fn Recording.of(timeline: Timeline) -> Recording {
-  claim result.matches(timeline)
+  claim result.matches(timeline) and identical(result.datasheet, timeline.delays.datasheet)
 
   events =
     timeline.entries.map(entry => Recorded { at_micros: entry.at.micros(), event: entry.event })
-  Recording { events }
+  Recording { datasheet: timeline.delays.datasheet, events }
 }
 
 // Anyone may have edited the file, so each event is checked against the panel's rules.
-fn Recording.checked_timeline(self) -> Timeline {
+fn Recording.checked_timeline(self, delays: Delays) -> Timeline {
+  claim if succeeds { identical(result.delays, delays) }
   claim if succeeds { @matches(result) and result.lines().state() is not none }
 
   // Whatever a session could have saved is accepted.
   claim every saved: Timeline {
-    if @matches(saved) and saved.lines().state() is not none {
+    if @matches(saved) and saved.delays == delays and saved.lines().state() is not none {
       succeeds and result.entries == saved.entries
     }
   }
 
-  var timeline = Timeline(built_in)
+  var timeline = Timeline(delays)
   for index, recorded in @events {
-    invariant timeline.entries.size == index
+    invariant timeline.entries.size == index and identical(timeline.delays, delays)
 
     // The timeline holds the events so far, and so is the start of any that was saved as these.
     invariant every i, entry in timeline.entries { @events[i].matches(entry) }
@@ -75,15 +81,25 @@ fn Recording.checked_timeline(self) -> Timeline {
 
 pub fn encode(timeline: Timeline) -> Text { json.encode(Recording.of(timeline)) + "\n" }
 
+fn parse(contents: [u8]) -> Recording {
+  recording = json.decode<Recording>(contents)
+
+  // That skips unknown fields, and so would drop a datasheet's maximum if it was misspelled.
+  if recording.datasheet is none { recording } else { json.decode_saved<Recording>(contents) }
+}
+
 pub fn decode(contents: [u8]) -> Timeline {
   claim if succeeds { result.lines().state() is not none }
 
-  json.decode<Recording>(contents).checked_timeline()
+  recording = parse(contents)
+  recording.checked_timeline(Delays { datasheet: recording.datasheet })
 }
 
-// A timeline that ends in a state reads back the same, with any failures and forced power-offs.
+// A timeline that ends in a state reads back the same, with its datasheet, and any failures and
+// forced power-offs.
 pub proof fn reads_back(timeline: Timeline) {
   require timeline.lines().state() is not none
 
   claim decode(encode(timeline)).entries == timeline.entries
+  claim decode(encode(timeline)).delays == timeline.delays
 }

@@ -1,4 +1,6 @@
+import ./datasheet { built_in }
 import ./panel { State }
+import ./samples { Numbers, acme, delays_of }
 
 fn file_with(events: [Str]) -> Text { `{"events":[` + events.join(",") + "]}\n" }
 
@@ -38,15 +40,16 @@ fn Timeline.make(edit self, move: Move, extra: Duration) {
 test "any timeline reads back the same, with its failures and forced power-offs" (
   moves: List<(Move, u32)>,
   end: State,
+  numbers: Numbers?,
 ) {
-  var timeline = Timeline(built_in)
+  var timeline = Timeline(delays_of(numbers))
   for (move, extra_micros) in moves { timeline.make(move, Int(extra_micros) * 1us) }
   if timeline.lines().state() is none {
     expect decode(encode(timeline)) fails Impossible.ends_partway
     timeline.make(:reach(end), 0s)
   }
 
-  expect decode(encode(timeline)).entries == timeline.entries
+  expect decode(encode(timeline)) == timeline
 }
 
 test "a file that breaks the panel's rules is refused" {
@@ -70,3 +73,50 @@ test "a file that isn't a timeline is refused" {
   contents = each("", `{}`, `{"events":[`, `{"events":[{"at_micros":1,"event":"boom"}]}`)
   expect decode(contents) fails json.Error { .. }
 }
+
+const saved_by_acme = `{"datasheet":{"name":"ACME 7","timings":[`
+  + `["logic_on",{"min_ms":200.000}],["analog_on",{"min_ms":0.500,"max_ms":300.000}],`
+  + `["reset_release",{"min_ms":40.000}],["backlight_on",{"min_ms":250.000}],`
+  + `["backlight_off",{"min_ms":0.000}],["reset_assert",{"min_ms":15.000}],`
+  + `["analog_off",{"min_ms":60.000}],["logic_off",{"min_ms":25.000,"max_ms":400.000}]]},`
+  + `"events":[{"at_micros":200000,"event":{"done":"logic_on"}},`
+  + `{"at_micros":225000,"event":{"done":"logic_off"}}]}`
+
+test "a file holds its datasheet, and is checked by it" {
+  var timeline = Timeline(acme())
+  timeline.make(:step_toward(:on), 0s)
+  timeline.make(:reach(:off), 0s)
+  expect encode(timeline) == saved_by_acme + "\n"
+  expect decode(saved_by_acme) == timeline
+  expect decode(saved_by_acme.replace("25.000", "25.001")) fails Impossible.refused(2, :too_soon)
+}
+
+test "a saved datasheet that breaks a rule is refused, and never filled in" {
+  reset_assert = `["reset_assert",{"min_ms":15.000}],`
+  for (right, wrong) in [
+    ("ACME 7", ""),
+    ("ACME 7", "x".repeat(41)),
+    ("ACME 7", " ACME"),
+    ("ACME 7", "ACME "),
+    ("ACME 7", "ACME #7"),
+    ("ACME 7", `\u001b[2J`),
+    (`"name":"ACME 7",`, ""),
+    (reset_assert, ""),
+    (reset_assert, reset_assert + reset_assert),
+    (reset_assert, reset_assert + `["vgh_on",{"min_ms":5}],`),
+    (`"min_ms":15.000`, ""),
+    ("15.000", `15.000,"max_ms":900`),
+    ("15.000", "-1"),
+    ("15.000", "10000.001"),
+    ("15.000", "0.0005"),
+    ("300.000", "0.499"),
+    ("300.000", "10000.001"),
+    ("max_ms", "max"),
+  ] {
+    expect decode(saved_by_acme.replace(right, wrong)) fails json.Error { .. }
+  }
+
+  expect decode(`{"datasheet":null,"events":[]}`) fails json.Error { .. }
+}
+
+expect decode(`{"note":"mine","events":[]}`).delays == built_in
