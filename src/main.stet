@@ -35,7 +35,12 @@ claim never uses Sequencer.attempt except [recovery.run_transition]
 claim never uses recovery.run_transition except [session.move_to]
 
 // Nothing is recorded unless the board was told to do it, or it's read from a file.
-claim never uses Timeline.add except [Sequencer.attempt, Sequencer.force_off, recording.decode]
+claim never uses Timeline.add except [
+  Sequencer.attempt,
+  Sequencer.force_off,
+  recording.decode,
+  recording.decode_by,
+]
 
 // No file is ever replaced or removed.
 claim never uses files except [io.read, io.save_new]
@@ -60,8 +65,24 @@ fn run_session(faults: List<Step>, delays: Delays) -> u8 {
   if is_ok and not input.has_errors { 0 } else { 1 }
 }
 
-fn replay_file(path: Path) -> u8 {
-  timeline = recording.decode(io.read(path)) catch e {
+fn load_timeline(path: Path, given: Delays) -> Timeline {
+  claim if succeeds and given.datasheet is not none { identical(result.delays, given) }
+
+  contents = io.read(path)
+  if given.datasheet is none {
+    recording.decode(contents)
+  } else {
+    recording.decode_by(contents, given)
+  }
+}
+
+fn replay_file(path: Path, given: Delays) -> u8 {
+  timeline = load_timeline(path, given) catch e {
+    if e is recording.TooSoon(too_soon) {
+      for early in too_soon.attempts { io.print_error(early.describe()) }
+      return 1
+    }
+
     return io.report(1, "can't replay the timeline: {e}")
   }
 
@@ -81,7 +102,7 @@ fn main() -> u8 {
     return io.report(2, "can't use the datasheet: {e}")
   }
 
-  if options.replay is some(file) { return replay_file(file.path()) }
+  if options.replay is some(file) { return replay_file(file.path(), delays) }
 
   // A signal cancels the session, which then powers the panel down before the program ends.
   (code, received) = sockets.until_signal(

@@ -889,3 +889,33 @@ test "an older file goes by the built-in delays" with scenarios {
     expect events_in(output) == power_up and not output.contains("Datasheet")
   })
 }
+
+test "a replay by a given datasheet lists every attempt that came too soon" with scenarios {
+  with_machine(() => {
+    write_file("old.json", old_file)
+    write_file("acme", acme_file([]))
+    run = run_command("--replay old.json --panel acme")
+    expect run.exit_code == 1 and run.stdout == ""
+    expect run.stderr == """
+      event 3: reset released came after 20.000 ms, and needs 40 ms
+      event 4: backlight on came after 120.000 ms, and needs 250 ms
+
+      """
+  })
+}
+
+test "a given datasheet takes the saved one's place" with scenarios {
+  with_machine(() => {
+    write_file("acme", acme_file([]))
+    live = output_of("--panel acme", "standby\nsave\nb.json\nquit\n")
+    write_file("revised", acme_file([(2, "name ACME 8"), (3, "logic-on 100")]))
+    replayed = output_of("--replay b.json --panel revised", "")
+    expect replayed.starts_with("Datasheet: ACME 8\n") and not replayed.contains("ACME 7")
+    expect rows_in(replayed) == rows_in(live)[..3]
+
+    // The saved minimums no longer count.
+    write_file("slow.json", (read_file("b.json") else "").replace("200.000", "900"))
+    expect run_command("--replay slow.json").exit_code == 1
+    expect output_of("--replay slow.json --panel revised", "") == replayed
+  })
+}

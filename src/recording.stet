@@ -2,6 +2,8 @@
 
 import json { Json }
 import ./datasheet { Datasheet, Delays }
+import ./millis { in_ms, in_short_ms }
+import ./panel { Step }
 import ./timeline { Entry, Event, Refusal, Timeline }
 
 // A file with no datasheet goes by the built-in delays.
@@ -25,6 +27,15 @@ Impossible is Shown {
     }
   }
 }
+
+// An attempt that came `gap` after the event before it, and so sooner than its `minimum`.
+pub data Early { number: Int, step: Step, gap: Duration, minimum: Duration }
+
+pub fn Early.describe(self) -> Text {
+  "event {@number}: {@step.label} came after {in_ms(@gap)} ms, and needs {in_short_ms(@minimum)} ms"
+}
+
+pub data TooSoon { attempts: List<Early> }
 
 // The recording has each of the timeline's events, with its time, and nothing else.
 spec fn Recording.matches(self, timeline: Timeline) -> Bool {
@@ -79,6 +90,22 @@ fn Recording.checked_timeline(self, delays: Delays) -> Timeline {
   timeline
 }
 
+// Lists every attempt that came too soon, in order, whether it was done or failed.
+fn Recording.early_attempts(self, delays: Delays) -> List<Early> {
+  var attempts = List<Early>(), previous = 0s
+  for index, recorded in @events {
+    number = index + 1
+    at = Duration.checked_from_micros(recorded.at_micros) else fail Impossible.bad_time(number)
+    if recorded.event is :done(step) | :failed(step) and at - previous < delays.minimum(step) {
+      attempts.push(Early { number, step, gap: at - previous, minimum: delays.minimum(step) })
+    }
+
+    previous = at
+  }
+
+  attempts
+}
+
 pub fn encode(timeline: Timeline) -> Text { json.encode(Recording.of(timeline)) + "\n" }
 
 fn parse(contents: [u8]) -> Recording {
@@ -93,6 +120,18 @@ pub fn decode(contents: [u8]) -> Timeline {
 
   recording = parse(contents)
   recording.checked_timeline(Delays { datasheet: recording.datasheet })
+}
+
+// The given delays take the place of the saved ones.
+pub fn decode_by(contents: [u8], given: Delays) -> Timeline {
+  claim if succeeds {
+    identical(result.delays, given) and result.lines().state() is not none
+  }
+
+  recording = parse(contents)
+  attempts = recording.early_attempts(given)
+  if not attempts.is_empty() { fail TooSoon { attempts } }
+  recording.checked_timeline(given)
 }
 
 // A timeline that ends in a state reads back the same, with its datasheet, and any failures and

@@ -120,3 +120,56 @@ test "a saved datasheet that breaks a rule is refused, and never filled in" {
 }
 
 expect decode(`{"note":"mine","events":[]}`).delays == built_in
+
+test "a given datasheet lists failed attempts too, but no forced power-off" {
+  contents = file_with([
+    logic_on.replace("500000", "199999"),
+    analog_failed.replace("510001", "199000"),
+    forced.replace("2000000", "199000"),
+    logic_on.replace("500000", "398000"),
+  ])
+
+  _ = decode_by(contents, acme()) catch TooSoon(too_soon) {
+    expect too_soon.attempts.map(early => early.describe()) == [
+      "event 1: logic rail on came after 199.999 ms, and needs 200 ms",
+      "event 2: analog rail on came after -0.999 ms, and needs 0.5 ms",
+      "event 4: logic rail on came after 199.000 ms, and needs 200 ms",
+    ]
+    return
+  }
+
+  expect false
+}
+
+test "a given datasheet doesn't excuse any other fault" {
+  expect decode_by(file_with([logic_on, analog_failed]), acme()) fails Impossible.ends_partway
+  expect decode_by(file_with([logic_on, forced]), acme()) fails Impossible.refused(
+    2,
+    :nothing_failed,
+  )
+  expect decode_by(saved_by_acme.replace("ACME 7", ""), acme()) fails json.Error { .. }
+}
+
+test "any run is checked by a given datasheet alone, whichever it was saved with" (
+  moves: List<(Move, u32)>,
+  saved: Numbers?,
+  given: Numbers,
+) {
+  var timeline = Timeline(delays_of(saved)), attempts = List<Early>()
+  for (move, extra_micros) in moves { timeline.make(move, Int(extra_micros) * 1us) }
+  timeline.make(:reach(:off), 0s)
+  for index, entry in timeline.entries {
+    :done(step) | :failed(step) = entry.event else continue
+    (gap, minimum) = (timeline.gap_before(index), given.timing(step).min_ms.units * 1us)
+    if gap < minimum {
+      attempts.push(Early { number: index + 1, step, gap, minimum })
+    }
+  }
+
+  if attempts.is_empty() {
+    loaded = decode_by(encode(timeline), delays_of(given))
+    expect loaded.entries == timeline.entries and loaded.delays == delays_of(given)
+  } else {
+    expect decode_by(encode(timeline), delays_of(given)) fails TooSoon { attempts }
+  }
+}
