@@ -45,6 +45,12 @@ claim never uses Timeline.add except [
 // No file is ever replaced or removed.
 claim never uses files except [io.read, io.save_new]
 
+// Lost output outranks a late step, but the runtime only gives its 101 in place of a 0.
+fn exit_code_for(timeline: Timeline) -> u8 {
+  if not timeline.has_late_step() { return 0 }
+  if Stdout.flush() is :failed(reason) and reason != :busy { 101 } else { 1 }
+}
+
 fn run_session(faults: List<Step>, delays: Delays) -> u8 {
   // One timeline covers the whole session, and goes by these delays.
   claim Sequencer.new.calls.size == 1
@@ -62,7 +68,7 @@ fn run_session(faults: List<Step>, delays: Delays) -> u8 {
     session.run(edit sequencer)
   }
 
-  if is_ok and not input.has_errors { 0 } else { 1 }
+  if is_ok and not input.has_errors { exit_code_for(sequencer.timeline) } else { 1 }
 }
 
 fn load_timeline(path: Path, given: Delays) -> Timeline {
@@ -88,7 +94,7 @@ fn replay_file(path: Path, given: Delays) -> u8 {
 
   timeline.delays.announce()
   replay.play(timeline)
-  0
+  exit_code_for(timeline)
 }
 
 fn read_delays(panel: cli.File?) -> Delays {

@@ -919,3 +919,74 @@ test "a given datasheet takes the saved one's place" with scenarios {
     expect output_of("--replay slow.json --panel revised", "") == replayed
   })
 }
+
+test "time at the questions makes a step late, in the session and in its replay" with scenarios {
+  with_machine(() => {
+    write_file("acme", acme_file([]))
+    app = start_command("--panel acme --fail analog-on")
+    app.type_text("on\n")
+    _ = tasks.sleep(1201ms)
+    app.type_text("retry\noff\nsave\nlate.json\nquit\n")
+    expect app.wait_for_exit(5s) == 1
+    expect app.stdout().contains("Reached on.") and app.stderr() == ""
+    expect events_in(app.stdout())
+      == ["logic rail on", "FAILED: analog rail on", "analog rail on LATE (max 300 ms)"]
+        + power_up[2..]
+        + power_down
+
+    write_file("acme", "")
+    replayed = run_command("--replay late.json")
+    expect replayed.exit_code == 1 and replayed.stdout.starts_with("Datasheet: ACME 7\n")
+    expect rows_in(replayed.stdout) == rows_in(app.stdout())
+
+    // The marks go by a datasheet that's given in its place.
+    write_file("lenient", acme_file([(4, "analog-on 0.5")]))
+    expect not output_of("--replay late.json --panel lenient", "").contains("LATE")
+  })
+}
+
+test "a retry's own delay can make it late, but a forced power-off isn't" with scenarios {
+  with_machine(() => {
+    write_file("acme", acme_file([(10, "logic-off 250 400")]))
+    run = run_command("--panel acme --fail logic-off", input: "standby\noff\nretry\n")
+    expect run.exit_code == 1
+    expect rows_in(run.stdout)[6].ends_with("+250.000  logic rail off [off] LATE (max 400 ms)")
+
+    forced = output_of("--panel acme --fail logic-off", "standby\noff\nforce\nyes\n")
+    expect forced.contains("FORCED") and not forced.contains("LATE")
+  })
+}
+
+test "an older file is marked by a given datasheet, and exactly the maximum isn't late"
+    with scenarios {
+  with_machine(() => {
+    write_file("old.json", old_file)
+    for (name, line) in [("exact", "reset-release 20 20"), ("tight", "reset-release 0 19.999")] {
+      write_file(name, acme_file([(4, "analog-on 0 10"), (5, line), (6, "backlight-on 120")]))
+    }
+
+    expect events_in(output_of("--replay old.json --panel exact", "")) == power_up
+    run = run_command("--replay old.json --panel tight")
+    expect run.exit_code == 1
+    expect events_in(run.stdout)
+      == power_up[..2] + ["reset released [standby] LATE (max 19.999 ms)"] + power_up[3..]
+  })
+}
+
+test "a signal or a closed pipe decides the exit code, though a step was late" with scenarios {
+  with_machine(() => {
+    write_file("acme", acme_file([]))
+    app = start_command("--panel acme --fail analog-on")
+    for answer in ["on\n", "retry\n", "off\n"] { press(app, answer) }
+    _ = tasks.sleep(2s)
+    expect app.stdout().contains("LATE")
+    if each(false, true) {
+      app.signal(:term)
+      expect app.wait_for_exit(1s) == 143
+    } else {
+      app.close_output()
+      app.type_text("off\nquit\n")
+      expect app.wait_for_exit(1s) == 141
+    }
+  })
+}

@@ -228,6 +228,15 @@ test "whatever fails and whatever the answers, the panel is unharmed and ends in
 
   expect sequencer.timeline.entries.map(entry => (began + entry.at, entry.event)) == Board.changes
 
+  // A row is marked just if the board itself finished that step past its maximum.
+  var done_at = began
+  for index, (at, event) in Board.changes {
+    limit = if event is :done(step) { numbers?.timing(step).max_ms } else { none }
+    is_late = limit is some(max_ms) and (at - done_at).micros() > max_ms.units
+    expect sequencer.timeline.row(index).contains("LATE") == is_late
+    if event is :done(_) { done_at = at }
+  }
+
   yeses = Operator.confirm_force_off.calls.count(call => call.result == :yes)
   expect Board.cut_power.calls.size == yeses
   expect events(sequencer).count(event => event == :forced_off) == yeses

@@ -1,7 +1,7 @@
 // The record of what was done to the panel. It can only hold what the panel's rules permit.
 
 import ./datasheet { Delays }
-import ./millis { in_ms }
+import ./millis { in_ms, in_short_ms }
 import ./panel { Lines, Step, is_in_order }
 
 pub type Event = done(Step) | failed(Step) | forced_off
@@ -102,6 +102,52 @@ pub fn Timeline.add(edit self, at: Duration, event: Event) {
   @entries.push(Entry { at, event, lines: lines_after(@lines(), event) })
 }
 
+// When the last step before this index was done, or else when the session began.
+spec fn last_done_at(entries: [Entry], index: Int) -> Duration {
+  if not (0 < index <= entries.size) { return 0s }
+  if entries[index - 1].event is :done(_) {
+    entries[index - 1].at
+  } else {
+    last_done_at(entries, index - 1)
+  }
+}
+
+pub spec fn Timeline.is_late(self, index: Int) -> Bool {
+  @entries.get(index) is some(entry)
+    and entry.event is :done(step)
+    and @delays.maximum(step) is some(maximum)
+    and entry.at - last_done_at(@entries, index) > maximum
+}
+
+// Failed attempts don't restart a maximum, since the panel stays half powered through them.
+fn Timeline.time_since_done(self, index: Size) -> Duration {
+  require index < @entries.size
+  claim result == @entries[index].at - last_done_at(@entries, index)
+
+  previous = @entries[..index].last_where(entry => entry.event is :done(_))
+  @entries[index].at - (previous?.at else start.at)
+}
+
+// Returns the step's maximum, if it was done later than that.
+fn Timeline.missed_maximum(self, index: Size) -> Duration? {
+  require index < @entries.size
+  claim (result is not none) == @is_late(index)
+
+  :done(step) = @entries[index].event else return none
+  maximum = try @delays.maximum(step)
+  if @time_since_done(index) > maximum { maximum } else { none }
+}
+
+pub fn Timeline.has_late_step(self) -> Bool {
+  claim result == any index in 0..@entries.size { @is_late(index) }
+
+  for index in 0..@entries.size {
+    if @missed_maximum(index) is not none { return true }
+  }
+
+  false
+}
+
 pub const heading = "   time (ms)     gap (ms)  event"
 
 // Describes one entry, in columns that match the heading.
@@ -116,7 +162,7 @@ pub fn Timeline.row(self, index: Size) -> Text {
   }
 
   gap = "+{in_ms(@gap_before(index))}"
-  "{in_ms(entry.at).pad_start(12)} {gap.pad_start(12)}  {what}"
+  "{in_ms(entry.at).pad_start(12)} {gap.pad_start(12)}  {what}{late_note(@missed_maximum(index))}"
 }
 
 pub fn Timeline.gap_before(self, index: Size) -> Duration {
@@ -127,4 +173,8 @@ pub fn Timeline.gap_before(self, index: Size) -> Duration {
 
 fn state_note(lines: Lines) -> Text {
   if lines.state() is some(state) { " [{state.name}]" } else { "" }
+}
+
+fn late_note(missed: Duration?) -> Text {
+  if missed is some(maximum) { " LATE (max {in_short_ms(maximum)} ms)" } else { "" }
 }

@@ -59,3 +59,34 @@ test "rows show the time, the gap, the event and any state that it reached" {
   expect timeline.row(4)
     == "    3000.000    +2349.958  FORCED power-off, ordered teardown skipped [off]"
 }
+
+fn with_logic_on() -> Timeline {
+  var timeline = Timeline(acme())
+  timeline.add(1h, :done(:logic_on))
+  timeline
+}
+
+test "a step is late from the first microsecond past its maximum" {
+  var on_time = with_logic_on(), late = with_logic_on()
+  on_time.add(1h + 300ms, :done(:analog_on))
+  late.add(1h + 300_001us, :done(:analog_on))
+  expect on_time.row(1).ends_with("  analog rail on") and not on_time.has_late_step()
+  expect late.row(1).ends_with("  analog rail on LATE (max 300 ms)") and late.has_late_step()
+}
+
+test "failed attempts count toward a maximum, even those at another step" {
+  var timeline = with_logic_on()
+  timeline.add(1h + 200ms, :failed(:analog_on))
+  timeline.add(1h + 380ms, :failed(:logic_off))
+  timeline.add(1h + 405ms, :done(:logic_off))
+  expect timeline.row(3).ends_with("+25.000  logic rail off [off] LATE (max 400 ms)")
+}
+
+test "a failed attempt or a forced power-off is never late, and nor is the next power-up" {
+  var timeline = with_logic_on()
+  timeline.add(2h, :failed(:analog_on))
+  timeline.add(3h, :forced_off)
+  timeline.add(4h, :done(:logic_on))
+  timeline.add(4h + 300ms, :done(:analog_on))
+  expect not timeline.has_late_step()
+}

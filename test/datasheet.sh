@@ -1,0 +1,51 @@
+#!/bin/sh
+# Runs the built program, $PROGRAM, by a datasheet on the real clock. It starts in an empty folder.
+set -e
+
+rows() { grep -F ' +' "$1"; }
+
+# Runs the command, and checks its exit code.
+exits_with() {
+  expected=$1
+  shift
+  code=0
+  "$@" || code=$?
+  [ "$code" = "$expected" ]
+}
+
+# The maximums are far off, so that a busy machine makes no step late.
+cat > sheet <<END
+name ACME 7
+logic-on 200
+analog-on 0.5 10000
+reset-release 40
+backlight-on 250
+backlight-off 0
+reset-assert 15
+analog-off 60
+logic-off 25 10000
+END
+
+# No gap is shorter than its minimum.
+printf 'on\nquit\n' | "$PROGRAM" --panel sheet > live
+[ "$(head -n 1 live)" = 'Datasheet: ACME 7' ]
+rows live | awk '
+  BEGIN { split("200 0.5 40 250 0 15 60 25", delay) }
+  $2 + 0 < delay[NR] + 0 { print "too soon: " $0; is_bad = 1 }
+  END { exit is_bad || NR != 8 }'
+
+# A late step is marked, and replays the same once the datasheet's file is gone.
+sed 's/^logic-off.*/logic-off 250 400/' sheet > tight
+printf 'standby\noff\nretry\nsave\nlate.json\n' |
+  exits_with 1 "$PROGRAM" --panel tight --fail logic-off > late
+rows late | tail -n 1 | grep -qF 'logic rail off [off] LATE (max 400 ms)'
+
+# Lost output outranks it.
+printf 'standby\noff\nretry\n' |
+  exits_with 101 "$PROGRAM" --panel tight --fail logic-off > /dev/full 2> /dev/null
+exits_with 101 "$PROGRAM" --replay late.json > /dev/full 2> /dev/null
+
+rm tight
+exits_with 1 "$PROGRAM" --replay late.json > replayed
+rows late > expected_rows
+rows replayed | diff expected_rows -
