@@ -87,15 +87,7 @@ test "every missing entry is named, and none is filled in" (is_left_out: [Bool; 
 }
 
 test "any datasheet is read exactly, in any order" (numbers: Numbers, is_short: Bool, seed: u32) {
-  var lines: List<Text> = ["name Any"], shuffler = random.new(seed)
-  for step in Step.all {
-    timing = numbers.timing(step)
-    words = [timing.min_ms, timing.max_ms]
-      .filter_map(number => number?.text())
-      .map(word => if is_short { word.without_trailing_zeros() } else { word })
-    lines.push("{acme_lines[Int(step) + 2].cut(' ').0} {words.join(" ")}")
-  }
-
+  var lines = numbers.lines(is_short), shuffler = random.new(seed)
   shuffler.shuffle(edit lines)
   expect parse(lines.join("\n")) == delays_of(numbers).datasheet
 }

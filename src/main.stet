@@ -8,7 +8,7 @@ import ./board { Board, SimulatedBoard }
 import ./datasheet { Delays, built_in }
 import ./datasheet_file
 import ./operator { Person }
-import ./panel { Step }
+import ./panel { State, Step }
 import ./questions { InputErrors, InputLog }
 import ./recording
 import ./recovery { Operator }
@@ -97,8 +97,23 @@ fn replay_file(path: Path, given: Delays) -> u8 {
   exit_code_for(timeline)
 }
 
-fn read_delays(panel: cli.File?) -> Delays {
-  file = panel else return built_in
+// A sleep can run a little over, and that adds up if there are thousands of faults.
+const spare_per_attempt = 10ms
+
+// How long a stop may take before the program is killed. It has to be set before the session, so
+// it allows for a power-down from on, with none of the faults used up.
+fn stop_time_limit(faults: [Step], delays: Delays) -> Duration {
+  var limit = 5s
+  for step in panel.plan(State.on.lines(), :off) {
+    attempts = 1 + faults.count(fault => fault == step)
+    limit += (delays.minimum(step) + spare_per_attempt) * attempts
+  }
+
+  limit
+}
+
+fn read_delays(datasheet: cli.File?) -> Delays {
+  file = datasheet else return built_in
   Delays { datasheet: datasheet_file.parse(io.read(file.path())) }
 }
 
@@ -111,9 +126,10 @@ fn main() -> u8 {
   if options.replay is some(file) { return replay_file(file.path(), delays) }
 
   // A signal cancels the session, which then powers the panel down before the program ends.
+  limit = stop_time_limit(options.faults, delays)
   (code, received) = sockets.until_signal(
     [:int, :term, :hup, :quit, :xcpu],
-    5s,
+    limit,
     () => run_session(options.faults, delays),
   )
   if received is some(signal) { Signals.exit_with_signal(signal) }

@@ -9,7 +9,7 @@ import server/scenarios {
   HostProcess, becomes_true, read_file, write_file, run_command, start_command,
 }
 import ./panel { State }
-import ./samples { acme_file }
+import ./samples { Numbers, acme, acme_file }
 
 fn with_machine(scene: fn()) { scenarios.run(main, autostart: false, scene) }
 
@@ -622,7 +622,7 @@ fn fault_options(faults: [Step]) -> Text {
 // The last change that the output shows left every line down, or nothing was changed.
 fn ends_off(output: Str) -> Bool {
   changes = events_in(output).filter(event => not event.starts_with("FAILED"))
-  changes.last() is not some(change) or change.ends_with("[off]")
+  changes.last() is not some(change) or change.cut_text(" LATE").0.ends_with("[off]")
 }
 
 test "whenever and however it's asked to stop, the program leaves the panel off" (
@@ -988,5 +988,79 @@ test "a signal or a closed pipe decides the exit code, though a step was late" w
       app.type_text("off\nquit\n")
       expect app.wait_for_exit(1s) == 141
     }
+  })
+}
+
+expect stop_time_limit([], built_in) == 5s + 185ms + 4 * spare_per_attempt
+
+expect stop_time_limit([:analog_off, :logic_on, :analog_off], acme())
+  == 5s + 220ms + 6 * spare_per_attempt
+
+test "a stop waits out delays that come to more than 5 s" with scenarios {
+  with_machine(() => {
+    write_file("slow", acme_file([(9, "analog-off 2700")]))
+    app = start_command("--panel slow --fail analog-off")
+    app.type_text("on\n")
+    _ = tasks.sleep(2s)
+    app.signal(:term)
+    expect app.wait_for_exit(5400ms) is none
+    expect app.wait_for_exit(200ms) == 143
+    expect events_in(app.stdout())
+      == power_up + power_down[..2] + ["FAILED: analog rail off"] + power_down[2..]
+    expect gaps_in(app.stdout())[6..] == ["+2700.000", "+2700.000", "+25.000"]
+  })
+}
+
+test "a stop during the first delay ends the program at once" with scenarios {
+  with_machine(() => {
+    write_file("slow", acme_file([(3, "logic-on 10000")]))
+    app = start_command("--panel slow")
+    app.type_text("on\n")
+    _ = tasks.sleep(500ms)
+    app.signal(:term)
+    expect app.wait_for_exit(10ms) == 143
+    expect events_in(app.stdout()).is_empty()
+  })
+}
+
+test "a stop waits out any number of faults, by the built-in delays too" with scenarios {
+  with_machine(() => {
+    app = start_command(fault_options(List.filled(1200, Step.analog_off)))
+    app.type_text("on\n")
+    _ = tasks.sleep(2s)
+    app.signal(:term)
+    expect app.wait_for_exit(121s) == 143
+    expect ends_off(app.stdout()) and events_in(app.stdout()).size == 8 + 1200
+  })
+}
+
+test "a closed pipe waits out long delays too" with scenarios {
+  with_machine(() => {
+    sim.set_max_delay(0ms)
+    write_file("slow", acme_file([(8, "reset-assert 10000"), (9, "analog-off 10000")]))
+    app = start_command("--panel slow --fail analog-off")
+    app.type_text("on\n")
+    _ = tasks.sleep(2s)
+    app.close_output()
+    app.type_text("on\n")
+    expect app.wait_for_exit(30_024ms) is none
+    expect_pipe_exit_after(app, 1ms)
+  })
+}
+
+test "whatever the datasheet and the faults, a stop at any moment leaves the panel off" (
+  numbers: Numbers,
+  faults: FewFaults,
+  stop_ms: u16,
+) with scenarios {
+  with_machine(() => {
+    write_file("any", numbers.lines().join("\n"))
+    app = start_command("--panel any {fault_options(faults)}")
+    app.type_text("on\nretry\nstandby\nretry\n")
+    _ = tasks.sleep(Int(stop_ms) * 1ms + 1ms)
+    signal = each(stop_signals)
+    app.signal(signal)
+    expect app.wait_for_exit(101s) == 128 + signal.number
+    expect ends_off(app.stdout())
   })
 }

@@ -4,7 +4,7 @@ import tasks
 import ./board { Board }
 import ./timeline { Timeline, heading }
 
-// Every delay is shorter than this, so only the operator's own pauses are cut short.
+// This cuts short the operator's own pauses, and a datasheet's longer delays.
 const longest_pause = 1s
 
 pub fn play(timeline: Timeline) {

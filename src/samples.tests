@@ -50,6 +50,20 @@ pub fn Numbers.timing(self, step: Step) -> Timing {
   Timing { min_ms: first, max_ms: none }
 }
 
+// The lines of a datasheet's file, with or without the numbers' trailing zeros.
+pub fn Numbers.lines(self, is_short: Bool = false) -> List<Text> {
+  var lines: List<Text> = ["name Any"]
+  for step in Step.all {
+    timing = @timing(step)
+    words = [timing.min_ms, timing.max_ms]
+      .filter_map(number => number?.text())
+      .map(word => if is_short { word.without_trailing_zeros() } else { word })
+    lines.push("{acme_lines[Int(step) + 2].cut(' ').0} {words.join(" ")}")
+  }
+
+  lines
+}
+
 pub fn delays_of(numbers: Numbers?) -> Delays {
   datasheet = numbers.map(given => {
     Datasheet { name: "Any", timings: Map.of(Step.all, step => (step, given.timing(step))) }

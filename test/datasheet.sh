@@ -49,3 +49,22 @@ rm tight
 exits_with 1 "$PROGRAM" --replay late.json > replayed
 rows late > expected_rows
 rows replayed | diff expected_rows -
+
+# A stop waits out a power-down of more than 5 s, and then ends the program by its signal.
+sed 's/^analog-off.*/analog-off 2700/' sheet > slow
+mkfifo answers
+: > stopped
+"$PROGRAM" --panel slow --fail analog-off < answers > stopped &
+program=$!
+exec 3> answers
+echo on >&3
+tries=0
+until grep -q 'Panel: on' stopped; do
+  tries=$((tries + 1))
+  [ "$tries" -lt 300 ]
+  sleep 0.1
+done
+kill -TERM "$program"
+exits_with 143 wait "$program"
+rows stopped | awk '/analog rail off/ && $2 + 0 >= 2700 { waits++ } END { exit waits != 2 }'
+rows stopped | tail -n 1 | grep -q 'logic rail off \[off\]$'
