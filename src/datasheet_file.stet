@@ -44,7 +44,6 @@ fn parse_timing(step: Step, words: [[u8]]) -> Line {
   if words.size == 1 { return :timing(step, Timing { min_ms, max_ms: none }) }
 
   max_ms = millis.parse(words[1]) else return :bad(:bad_number)
-  if not may_have_maximum(step) { return :bad(:no_maximum) }
   if max_ms < min_ms { return :bad(:below_minimum) }
   :timing(step, Timing { min_ms, max_ms })
 }
@@ -58,27 +57,58 @@ fn parse_line(line: [u8]) -> Line {
   keyword = content[..keyword_end]
   rest = content[keyword_end..].trim_chars(separators)
   if keyword == "name" {
-    name = rest.utf8() else return :bad(:bad_name)
-    return if is_name(name) { :name(name) } else { :bad(:bad_name) }
+    return if rest.utf8() is some(name) { :name(name) } else { :bad(:bad_name) }
   }
 
   step = Step.all.first_where(step => keyword == keyword_of(step)) else return :bad(:unknown_word)
   parse_timing(step, rest.split_in(separators).filter(word => not word.is_empty()))
 }
 
-pub fn parse(contents: [u8]) -> Datasheet {
+// The line is either blank, or says just what this name and these timings do.
+spec fn is_used(line: Line, name: Text?, timings: Map<Step, Timing>) -> Bool {
+  match line {
+    :blank => true
+    :bad(_) => false
+    :name(given) => name == given
+    :timing(step, timing) => timings.get(step) == timing
+  }
+}
+
+fn assemble(lines: [Line]) -> Datasheet {
+  // No line is passed over, and nothing comes from anywhere else.
+  claim if succeeds {
+    every line in lines { is_used(line, result.name, result.timings) }
+  }
+
+  claim if succeeds {
+    lines.has(:name(result.name)) and every step: Step {
+      result.timings.get(step) is some(timing) and lines.has(:timing(step, timing))
+    }
+  }
+
   var name: Text? = none, timings = Map<Step, Timing>()
-  for index, line in contents.lines() {
+  for index, line in lines {
+    invariant every earlier in lines[..index] { is_used(earlier, name, timings) }
+    invariant if name is some(given) { is_name(given) and lines.has(:name(given)) }
+    invariant every step, timing in timings {
+      lines.has(:timing(step, timing)) and (timing.max_ms is none or may_have_maximum(step))
+    }
+
     number = index + 1
-    match parse_line(line) {
+    match line {
       :blank => {}
       :bad(problem) => fail Invalid.bad_line(number, problem)
       :name(given) => {
         if name is not none { fail Invalid.bad_line(number, :repeated) }
+        if not is_name(given) { fail Invalid.bad_line(number, :bad_name) }
         name = given
       }
       :timing(step, timing) => {
         if timings.has(step) { fail Invalid.bad_line(number, :repeated) }
+        if timing.max_ms is not none and not may_have_maximum(step) {
+          fail Invalid.bad_line(number, :no_maximum)
+        }
+
         timings[step] = timing
       }
     }
@@ -88,4 +118,8 @@ pub fn parse(contents: [u8]) -> Datasheet {
   found_name = name else fail Invalid.missing(["name"] + missing)
   if not missing.is_empty() { fail Invalid.missing(missing) }
   Datasheet { name: found_name, timings }
+}
+
+pub fn parse(contents: [u8]) -> Datasheet {
+  assemble(contents.lines().map(line => parse_line(line)))
 }

@@ -47,6 +47,8 @@ claim never uses files except [io.read, io.save_new]
 
 // Lost output outranks a late step, but the runtime only gives its 101 in place of a 0.
 fn exit_code_for(timeline: Timeline) -> u8 {
+  claim (result != 0) == any index in 0..timeline.entries.size { timeline.is_late(index) }
+
   if not timeline.has_late_step() { return 0 }
   if Stdout.flush() is :failed(reason) and reason != :busy { 101 } else { 1 }
 }
@@ -113,11 +115,19 @@ fn stop_time_limit(faults: [Step], delays: Delays) -> Duration {
 }
 
 fn read_delays(datasheet: cli.File?) -> Delays {
+  claim if succeeds and datasheet is not none {
+    last datasheet_file.parse returned sheet and identical(result.datasheet, sheet)
+  }
+
   file = datasheet else return built_in
   Delays { datasheet: datasheet_file.parse(io.read(file.path())) }
 }
 
 fn main() -> u8 {
+  // Nothing is run or played until any datasheet has been accepted, and then it goes by that.
+  claim before run_session(_, used) { last read_delays returned given and identical(used, given) }
+  claim before replay_file(_, used) { last read_delays returned given and identical(used, given) }
+
   options = cli.read<Options>("panel") catch e { return cli.report(e) }
   delays = read_delays(options.panel) catch e {
     return io.report(2, "can't use the datasheet: {e}")

@@ -90,10 +90,26 @@ fn Recording.checked_timeline(self, delays: Delays) -> Timeline {
   timeline
 }
 
+spec fn Recording.is_early(self, index: Int, delays: Delays) -> Bool {
+  @events.get(index) is some(recorded)
+    and recorded.event is :done(step) | :failed(step)
+    and recorded.at_micros - (@events.get(index - 1)?.at_micros else 0)
+      < delays.minimum(step).micros()
+}
+
 // Lists every attempt that came too soon, in order, whether it was done or failed.
 fn Recording.early_attempts(self, delays: Delays) -> List<Early> {
+  claim if succeeds {
+    result.map(early => early.number - 1)
+      == range_list(0, @events.size).filter(index => @is_early(index, delays))
+  }
+
   var attempts = List<Early>(), previous = 0s
   for index, recorded in @events {
+    invariant previous.micros() == (@events.get(index - 1)?.at_micros else 0)
+    invariant attempts.map(early => early.number - 1)
+      == range_list(0, index).filter(earlier => @is_early(earlier, delays))
+
     number = index + 1
     at = Duration.checked_from_micros(recorded.at_micros) else fail Impossible.bad_time(number)
     if recorded.event is :done(step) | :failed(step) and at - previous < delays.minimum(step) {
@@ -141,4 +157,7 @@ pub proof fn reads_back(timeline: Timeline) {
 
   claim decode(encode(timeline)).entries == timeline.entries
   claim decode(encode(timeline)).delays == timeline.delays
+  claim every index in 0..timeline.entries.size {
+    decode(encode(timeline)).is_late(index) == timeline.is_late(index)
+  }
 }

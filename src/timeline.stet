@@ -133,6 +133,9 @@ fn Timeline.missed_maximum(self, index: Size) -> Duration? {
   require index < @entries.size
   claim (result is not none) == @is_late(index)
 
+  // However long the panel rests in a state, the step that leaves it isn't late.
+  claim if result is not none { entry_before(@entries, index).lines.state() is none }
+
   :done(step) = @entries[index].event else return none
   maximum = try @delays.maximum(step)
   if @time_since_done(index) > maximum { maximum } else { none }
@@ -153,6 +156,9 @@ pub const heading = "   time (ms)     gap (ms)  event"
 // Describes one entry, in columns that match the heading.
 pub fn Timeline.row(self, index: Size) -> Text {
   require index < @entries.size
+
+  // Only a LATE mark ends in a parenthesis.
+  claim result.ends_with(")") == @is_late(index)
 
   entry = @entries[index]
   what = match entry.event {
