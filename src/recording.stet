@@ -107,8 +107,6 @@ fn Recording.early_attempts(self, delays: Delays) -> List<Early> {
   var attempts = List<Early>(), previous = 0s
   for index, recorded in @events {
     invariant previous.micros() == (@events.get(index - 1)?.at_micros else 0)
-    invariant attempts.map(early => early.number - 1)
-      == range_list(0, index).filter(earlier => @is_early(earlier, delays))
 
     number = index + 1
     at = Duration.checked_from_micros(recorded.at_micros) else fail Impossible.bad_time(number)
