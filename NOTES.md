@@ -61,7 +61,7 @@
   Ctrl-C doesn't cut it short. A closed pipe is only noticed at a print.
 - A stop waits out every delay and every `--fail` that's left. The program is killed, which leaves
   the panel as it stands, only if it runs 5 s longer than the longest power-down that the session
-  could need. That's the one from on, with all of its `--fail`s, and 10 ms to spare for each attempt.
+  could need: the one from on, with all of its `--fail`s, and 10 ms to spare for each attempt.
 - `save` writes JSON to a new file in the working folder, and never replaces a file. It holds the
   timeline so far, so choose `off` first to include the last power-down. Any bytes in the name that
   aren't UTF-8 become U+FFFD.
@@ -75,5 +75,5 @@
 - A saved timeline that ends between two states is refused.
 - Input that can't be read is reported, and counts as no answer. Its plain end is no error.
 - The exit code is 1 if any answer couldn't be read, a file can't be replayed or the session's last
-  `save` saved nothing, and 2 for a wrong option or datasheet. Otherwise it's 101 if output was lost,
-  as on a full disk, or else 1 if any row was late. A stop ends the program by its signal.
+  `save` saved nothing, and 2 for a wrong option or datasheet. Otherwise it's 101 if output was
+  lost, as on a full disk, or else 1 if any row was late. A stop ends the program by its signal.

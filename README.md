@@ -4,6 +4,8 @@ Takes a simulated display panel through off, standby and on. You pick a target, 
 steps, waits out each one's minimum delay, and prints a timeline that you can replay or save. If a
 step fails, you can retry it, turn back, or force the power off after a warning.
 
+These are the built-in delays. `--panel FILE` replaces them with your own panel's.
+
 | Going up | Least wait before it | Coming down | Least wait before it |
 |-|-:|-|-:|
 | logic rail on | 500 ms | backlight off (**standby**) | 5 ms |
@@ -38,16 +40,57 @@ The replay looks like this. Times come from the real clock, so they vary a littl
          531.446      +20.274  FAILED: reset released
          531.502       +0.056  FORCED power-off, ordered teardown skipped [off]
 
+## Your own datasheet
+
+`--panel FILE` reads a datasheet, and works with `--fail` or `--replay`.
+
+    # rev B
+    name ACME 7
+    logic-on 200
+    analog-on 0.5 300
+    reset-release 40
+    backlight-on 250
+    backlight-off 0
+    reset-assert 15
+    analog-off 60
+    logic-off 25 400
+
+- The name and each of the eight steps come exactly once, in any order. Blank lines and anything
+  from `#` on are ignored. The name is 1 to 40 printable ASCII characters.
+- A step's first number is its minimum delay, from 0 to 10000 ms, with up to three decimal places.
+- A second number is its maximum, which can't be below the minimum. Only `analog-on`,
+  `reset-release`, `analog-off` and `logic-off` may have one.
+- Any other file is refused with exit code 2, and its first bad line or its missing entries.
+
+A maximum counts from the last step that was done, so failed attempts and your time at the questions
+count toward it. A step that's done later is still taken, but its row ends with ` LATE (max 300 ms)`
+and the exit code is 1.
+
+A save holds the datasheet, so `--replay` needs no other file. To check a saved run against a
+revised datasheet, give both options. If any attempts came too soon by it, they're listed, nothing
+is played, and the exit code is 1.
+
+    $ tmp/main --replay run.json --panel rev-b.txt
+    event 3: reset released came after 20.000 ms, and needs 40 ms
+
 ## What's proved
 
 These hold whichever steps fail and whatever you answer. They're about what's sent to the board and
 what it answers, so they assume that it does what it reports, and that a failed step leaves its
 line as it was. The simulated board is proved to. They also trust the clock and Stet's libraries.
 
-- The backlight is never on unless both rails are up and reset was released at least 120 ms earlier.
+- The backlight is never on unless both rails are up and reset was released at least the backlight's
+  minimum delay earlier.
 - Lines only come up in the order above and go down in its reverse, unless power is forced off.
-- No step is sent to the board until its delay in the table has passed. That counts from when the
-  board finished the change before it, even if that was a failed attempt or a forced power-off.
+- No step is sent to the board until its minimum delay has passed, by the datasheet, or by the table
+  above if there's none. That counts from when the board finished the change before it, even if that
+  was a failed attempt or a forced power-off.
+- A datasheet that's accepted has no bad line and every one of its lines is used. Its name and all
+  eight steps come from those lines, and never from the built-in delays. Reading each line's words
+  and numbers, and accepting every good file, are only tested.
+- A row is marked exactly when its step was done later than its maximum after the last step that was
+  done. Time spent in off, standby or on never makes the next step late. The mark's wording and the
+  exit code are only tested.
 - A plan is printed before any step is driven. Unless a step fails or the program is stopped, the
   board gets just those steps, in that order, and the panel reaches the target. The wording of the
   plan's rows is only tested.
@@ -64,10 +107,12 @@ line as it was. The simulated board is proved to. They also trust the clock and 
   forced. Showing the warning and reading the answer from the keyboard or a pipe are only tested.
 - A session has one timeline. It gains one entry for each attempt and each forced power-off, and
   nothing else, and no entry is changed or lost.
-- A saved timeline reads back with the same events and times, including failures and forced
-  power-offs. A timeline that's loaded from any other file keeps the panel's order and delays and
-  ends in a state, or it's refused. A replay never touches the board, and a save never replaces a
-  file.
+- A saved timeline reads back with the same datasheet, events, times and late steps, including
+  failures and forced power-offs. A timeline that's loaded from any other file keeps the panel's
+  order and the minimums in use and ends in a state, or it's refused. A replay never touches the
+  board, and a save never replaces a file.
+- A datasheet that's given with `--replay` is the one in use, and the attempts that are found to be
+  too soon by it are just those that were, in order. Printing that list is only tested.
 - The program's own code can't crash at an index, an overflow or a broken precondition.
 
 One thing is checked at run time: the program stops with a panic if the sleep for a delay is ever
@@ -80,13 +125,14 @@ cut short, which Stet's library says can't happen.
 - That Esc, Ctrl-C and Ctrl-D take back what was typed, and that a terminal drops what was typed
   before the warning. These are tried with generated keys, and on a real pseudo-terminal.
 - That input that can't be read makes the exit code 1.
+- That a refusal names a datasheet's first bad line, and that a bad saved datasheet is refused.
 - The printed rows and messages, and the pace of a replay.
 - Powering down at a signal, at a closed output pipe or at the end of the input. Nothing can be read
   from a closed pipe, so there the tests know the steps only by how long they take.
 - Noticing that the program has been stopped, raising no line after that, and finishing the
-  power-down despite a second Ctrl-C.
-- Generated faults, answers, slow steps and stops are also run against a separate model of the
-  panel, which fails the test at any step that's early or out of order.
+  power-down despite a second Ctrl-C, however long the delays and however many faults are left.
+- Generated datasheets, faults, answers, slow steps and stops are also run against a separate model
+  of the panel, which fails the test at any step that's early or out of order, or wrongly marked.
 
-Nothing covers a program that's killed, that runs out of memory, or that's still running 5 s after
-it was told to stop. It leaves the panel as it stood.
+Nothing covers a program that's killed, that runs out of memory, or whose stop takes 5 s longer than
+its delays need, as when nobody reads its output. It leaves the panel as it stood.
