@@ -1,7 +1,7 @@
 # Notes
 
 ## Open questions
-- **With `--replay` and `--panel`, should a saved datasheet that breaks the rules still be refused?**
+- **With `--replay` and `--panel`, should a bad saved datasheet still be refused?**
   It is, since the file is damaged, though the given datasheet would have taken its place.
 
 ## Rules that must always hold

@@ -86,8 +86,8 @@ line as it was. The simulated board is proved to. They also trust the clock and 
   above if there's none. That counts from when the board finished the change before it, even if that
   was a failed attempt or a forced power-off.
 - A datasheet that's accepted has no bad line and every one of its lines is used. Its name and all
-  eight steps come from those lines, and never from the built-in delays. Reading each line's words
-  and numbers, and accepting every good file, are only tested.
+  eight steps come from those lines, and never from the built-in delays. Splitting the file into
+  lines, reading their words and numbers, and accepting every good file are only tested.
 - A row is marked exactly when its step was done later than its maximum after the last step that was
   done. Time spent in off, standby or on never makes the next step late. The mark's wording and the
   exit code are only tested.
@@ -112,7 +112,7 @@ line as it was. The simulated board is proved to. They also trust the clock and 
   order and the minimums in use and ends in a state, or it's refused. A replay never touches the
   board, and a save never replaces a file.
 - A datasheet that's given with `--replay` is the one in use, and the attempts that are found to be
-  too soon by it are just those that were, in order. Printing that list is only tested.
+  too soon by it are just those that were, in order. Reporting that list is only tested.
 - The program's own code can't crash at an index, an overflow or a broken precondition.
 
 One thing is checked at run time: the program stops with a panic if the sleep for a delay is ever
