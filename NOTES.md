@@ -1,8 +1,7 @@
 # Notes
 
 ## Open questions
-- **With `--replay` and `--panel`, should a bad saved datasheet still be refused?**
-  It is, since the file is damaged, though the given datasheet would have taken its place.
+None.
 
 ## Rules that must always hold
 1. The backlight is never on unless both rails are up and reset was released at least its minimum
@@ -21,6 +20,8 @@
    taken.
 10. A datasheet is used whole or refused, and never filled in from the built-in delays.
 11. A row is marked LATE exactly when its step was done past its maximum.
+12. `clear` never changes one of the panel's lines.
+13. The timeline has every row since the latest `clear`, and none from before it.
 
 ## Other rules
 - A datasheet's words are in lower case, and only spaces and tabs separate them. A byte-order mark,
@@ -62,18 +63,23 @@
 - A stop waits out every delay and every `--fail` that's left. The program is killed, which leaves
   the panel as it stands, only if it runs 5 s longer than the longest power-down that the session
   could need: the one from on, with all of its `--fail`s, and 10 ms to spare for each attempt.
+- `clear` works in any of the three states. The next delay and the new times both count from the
+  last row that was dropped, even if that was a failed attempt or a forced power-off.
 - `save` writes JSON to a new file in the working folder, and never replaces a file. It holds the
-  timeline so far, so choose `off` first to include the last power-down. Any bytes in the name that
-  aren't UTF-8 become U+FFFD.
+  timeline since the latest `clear`, so choose `off` first to include the last power-down. Any bytes
+  in the name that aren't UTF-8 become U+FFFD.
+- A save whose first row starts from standby or on says so, in `starts_in`, and is checked from that
+  state. A file that doesn't say starts from off. A save with no rows is just like a new session's.
 - A save holds the session's datasheet, if it has one. A file without one goes by the built-in
   delays. A file with one is refused if it has an unknown field, which may be a misspelled maximum.
 - With `--replay` and `--panel`, the given datasheet takes the saved one's place. Every attempt that
   came too soon by it is listed, failed ones included, and nothing is played. Any other fault in the
-  events is only reported if none came too soon.
+  events is only reported if none came too soon. A bad saved datasheet is still refused.
 - The `Datasheet:` line isn't printed for a file that's refused, or by the menu's `replay`.
 - A replay only prints. It keeps the recorded pace, but waits at most 1 s between rows.
 - A saved timeline that ends between two states is refused.
 - Input that can't be read is reported, and counts as no answer. Its plain end is no error.
 - The exit code is 1 if any answer couldn't be read, a file can't be replayed or the session's last
   `save` saved nothing, and 2 for a wrong option or datasheet. Otherwise it's 101 if output was
-  lost, as on a full disk, or else 1 if any row was late. A stop ends the program by its signal.
+  lost, as on a full disk, or else 1 if any row was late. A `clear` makes up for neither a late row
+  nor a `save` that saved nothing. A stop ends the program by its signal.
