@@ -242,6 +242,34 @@ test "whatever fails and whatever the answers, the panel is unharmed and ends in
   expect events(sequencer).count(event => event == :forced_off) == yeses
 }
 
+test "wherever it's cleared, the panel is unharmed and the timeline has just what came since" (
+  tries: List<(State, u8, Bool)>,
+  outcomes: List<Bool>,
+  busy_ms: List<u8>,
+  choices: List<Operator.choose_recovery>,
+  confirmations: List<Operator.confirm_force_off>,
+  numbers: Numbers?,
+) with Board = FragileBoard { outcomes, busy_ms, changed_at: Clock.monotonic(), numbers } {
+  for choice in choices { Operator.choose_recovery.answer_next(choice) }
+  for answer in confirmations { Operator.confirm_force_off.answer_next(answer) }
+
+  var began = Clock.monotonic(), dropped = 0
+  var sequencer = Sequencer(delays_of(numbers)), state = State.off
+  for (target, pause_ms, is_cleared) in tries {
+    state = run_transition(edit sequencer, state, target).state()
+    _ = tasks.sleep(Int(pause_ms) * 1ms)
+    if is_cleared {
+      sequencer.clear()
+      dropped = Board.changes.size
+      began = Board.changed_at
+    }
+
+    expect Board.read_lines() == state.lines() and sequencer.lines() == state.lines()
+    expect sequencer.timeline.entries.map(entry => (began + entry.at, entry.event))
+      == Board.changes[dropped..]
+  }
+}
+
 type StopMs = Int where 0 <= it <= 2000
 
 test "stopped at any moment, a transition raises no line, keeps its delays and ends in a state" (

@@ -8,11 +8,12 @@ import ./timeline { Event, Timeline }
 
 // It can't be copied, since a copy's timeline would miss what the other did to the board.
 pub unique type Sequencer { started: MonotonicTime, pub readonly timeline: Timeline }
-  // Times always count from the same moment, the delays stay the same, and no entry is changed or
-  // lost.
-  claim every method {
+  claim every method { identical(@timeline.delays, old @timeline.delays) }
+
+  // Until it's cleared, times count from the same moment, and no entry is changed or lost.
+  claim every method except [clear] {
     @started == old @started
-      and identical(@timeline.delays, old @timeline.delays)
+      and @timeline.starts_in == old @timeline.starts_in
       and (old @timeline).entries.is_prefix_of(@timeline.entries)
   }
 
@@ -33,7 +34,7 @@ pub fn Sequencer.sleep_until_due(self, step: Step) {
   _ = tasks.sleep(max(@timeline.delays.minimum(step) - waited, 0s))
 }
 
-// Returns the time into the session, once at least `delay` has passed since the latest change.
+// Returns the time into the timeline, once at least `delay` has passed since the latest change.
 fn Sequencer.wait_out(self, delay: Duration) -> Duration {
   claim result - @timeline.latest().at >= delay
   claim last Clock.monotonic returned now and result == now - @started
@@ -101,4 +102,12 @@ pub fn Sequencer.force_off(edit self) {
 
   Board.cut_power()
   @record(@wait_out(0s), :forced_off)
+}
+
+// Drops the timeline so far. The next delay still counts from the latest change.
+pub fn Sequencer.clear(edit self) {
+  proved require @lines().state() is not none
+
+  @started += @timeline.latest().at
+  @timeline.clear()
 }

@@ -27,3 +27,17 @@ test "a fault fails one attempt" with Board = SimulatedBoard([:logic_on]) {
   expect sequencer.timeline.entries.map(entry => entry.event)
     == [:failed(:logic_on), :done(:logic_on)]
 }
+
+test "a clear neither shortens the next delay nor starts it again" with Board = SimulatedBoard([]) {
+  var sequencer = Sequencer(built_in)
+  for step in [Step.logic_on, :analog_on, :reset_release] { expect sequencer.attempt(step) }
+  released = Clock.monotonic()
+  for _ in 0..each(1, 2) {
+    _ = tasks.sleep(50ms)
+    sequencer.clear()
+  }
+
+  expect sequencer.attempt(:backlight_on)
+  expect Clock.monotonic() - released == 120ms
+  expect sequencer.timeline.entries.map(entry => entry.at) == [120ms]
+}

@@ -2,11 +2,11 @@
 
 import ./datasheet { Delays }
 import ./millis { in_ms, in_short_ms }
-import ./panel { Lines, Step, is_in_order }
+import ./panel { Lines, State, Step, is_in_order }
 
 pub type Event = done(Step) | failed(Step) | forced_off
 
-// `at` counts from the start of the session, and `lines` is how the event left the panel.
+// `at` counts from the start of the timeline, and `lines` is how the event left the panel.
 pub data Entry { at: Duration, event: Event, lines: Lines }
 
 // Why an event can't come next.
@@ -16,8 +16,17 @@ pub table Refusal | message: LogLine {
   nothing_failed  | "power is forced off, but no step has just failed"
 }
 
+// Stands for the change before a timeline's first entry, which is the last one that was cleared.
 // Nobody knows how long the panel was off before the session, so it counts as having just gone off.
-const start = Entry { at: 0s, event: :done(:logic_off), lines: Lines {} }
+fn start(state: State) -> Entry {
+  step: Step = match state {
+    :off => :logic_off
+    :standby => :reset_release
+    :on => :backlight_on
+  }
+
+  Entry { at: 0s, event: :done(step), lines: state.lines() }
+}
 
 // A failed step counts as a change, since its line may have glitched.
 fn Entry.refuses(self, delays: Delays, at: Duration, event: Event) -> Refusal? {
@@ -43,8 +52,8 @@ fn lines_after(lines: Lines, event: Event) -> Lines {
   }
 }
 
-spec fn entry_before(entries: [Entry], index: Int) -> Entry {
-  if 0 < index <= entries.size { entries[index - 1] } else { start }
+spec fn entry_before(starts_in: State, entries: [Entry], index: Int) -> Entry {
+  if 0 < index <= entries.size { entries[index - 1] } else { start(starts_in) }
 }
 
 spec fn may_follow(delays: Delays, previous: Entry, entry: Entry) -> Bool {
@@ -61,13 +70,21 @@ spec fn may_follow(delays: Delays, previous: Entry, entry: Entry) -> Bool {
   }
 }
 
-pub type Timeline { pub readonly delays: Delays, pub readonly entries: List<Entry> = [] }
+pub type Timeline {
+  pub readonly delays: Delays,
+  pub readonly starts_in: State,
+  pub readonly entries: List<Entry> = [],
+}
   claim every method { identical(@delays, old @delays) }
 
   // Each step comes in its turn, and no sooner than its delay.
-  claim every i, entry in @entries { may_follow(@delays, entry_before(@entries, i), entry) }
+  claim every i, entry in @entries {
+    may_follow(@delays, entry_before(@starts_in, @entries, i), entry)
+  }
   claim every entry in @entries { is_in_order(entry.lines) }
-  claim every entry in @entries { 0s <= entry.at <= entry_before(@entries, @entries.size).at }
+  claim every entry in @entries {
+    0s <= entry.at <= entry_before(@starts_in, @entries, @entries.size).at
+  }
 
   // The backlight is never on unless both rails are up and reset is released,
   claim every entry in @entries {
@@ -85,9 +102,11 @@ pub type Timeline { pub readonly delays: Delays, pub readonly entries: List<Entr
     }
   }
 
-pub fn Timeline.new(take delays: Delays) -> Timeline { Timeline { delays } }
+pub fn Timeline.new(take delays: Delays, starts_in: State = :off) -> Timeline {
+  Timeline { delays, starts_in }
+}
 
-pub fn Timeline.latest(self) -> Entry { @entries.last() else start }
+pub fn Timeline.latest(self) -> Entry { @entries.last() else start(@starts_in) }
 
 pub fn Timeline.lines(self) -> Lines { @latest().lines }
 
@@ -102,7 +121,15 @@ pub fn Timeline.add(edit self, at: Duration, event: Event) {
   @entries.push(Entry { at, event, lines: lines_after(@lines(), event) })
 }
 
-// When the last step before this index was done, or else when the session began.
+// Drops every entry. The next one is timed from the last of them.
+pub fn Timeline.clear(edit self) {
+  proved require @lines().state() is not none
+
+  @starts_in = @lines().state() else panic("the panel is in one of its states")
+  @entries.clear()
+}
+
+// When the last step before this index was done, or else when the timeline began.
 spec fn last_done_at(entries: [Entry], index: Int) -> Duration {
   if not (0 < index <= entries.size) { return 0s }
   if entries[index - 1].event is :done(_) {
@@ -125,7 +152,7 @@ fn Timeline.time_since_done(self, index: Size) -> Duration {
   claim result == @entries[index].at - last_done_at(@entries, index)
 
   previous = @entries[..index].last_where(entry => entry.event is :done(_))
-  @entries[index].at - (previous?.at else start.at)
+  @entries[index].at - (previous?.at else 0s)
 }
 
 // Returns the step's maximum, if it was done later than that.
@@ -134,7 +161,9 @@ fn Timeline.missed_maximum(self, index: Size) -> Duration? {
   claim (result is not none) == @is_late(index)
 
   // However long the panel rests in a state, the step that leaves it isn't late.
-  claim if result is not none { entry_before(@entries, index).lines.state() is none }
+  claim if result is not none {
+    entry_before(@starts_in, @entries, index).lines.state() is none
+  }
 
   :done(step) = @entries[index].event else return none
   maximum = try @delays.maximum(step)
@@ -174,7 +203,7 @@ pub fn Timeline.row(self, index: Size) -> Text {
 pub fn Timeline.gap_before(self, index: Size) -> Duration {
   require index < @entries.size
 
-  @entries[index].at - if index == 0 { start.at } else { @entries[index - 1].at }
+  @entries[index].at - if index == 0 { 0s } else { @entries[index - 1].at }
 }
 
 fn state_note(lines: Lines) -> Text {

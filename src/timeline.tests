@@ -90,3 +90,20 @@ test "a failed attempt or a forced power-off is never late, and nor is the next 
   timeline.add(4h + 300ms, :done(:analog_on))
   expect not timeline.has_late_step()
 }
+
+test "a cleared timeline carries on from the panel's state, and from its last row's time" {
+  var timeline = in_standby()
+  timeline.clear()
+  expect timeline.entries.is_empty() and timeline.lines().state() == :standby
+  expect timeline.refuses(1h, :done(:logic_on)) == :out_of_order
+  expect timeline.refuses(119_999us, :done(:backlight_on)) == :too_soon
+  timeline.add(120ms, :done(:backlight_on))
+  expect timeline.row(0) == "     120.000     +120.000  backlight on [on]"
+}
+
+test "a failure that's been cleared doesn't let power be forced off" {
+  var timeline = in_standby()
+  timeline.add(650ms, :failed(:backlight_on))
+  timeline.clear()
+  expect timeline.refuses(1s, :forced_off) == :nothing_failed
+}
