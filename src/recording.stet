@@ -3,11 +3,12 @@
 import json { Json }
 import ./datasheet { Datasheet, Delays }
 import ./millis { in_ms, in_short_ms }
-import ./panel { Step }
+import ./panel { State, Step }
 import ./timeline { Entry, Event, Refusal, Timeline }
 
-// A file with no datasheet goes by the built-in delays.
-data Recording { datasheet: Datasheet?, events: List<Recorded> }
+// A file with no datasheet goes by the built-in delays, and one with no `starts_in` starts from
+// off.
+data Recording { datasheet: Datasheet?, starts_in: State?, events: List<Recorded> }
 data Recorded { at_micros: Int, event: Event }
 
 Recording is Json {
@@ -37,9 +38,11 @@ pub fn Early.describe(self) -> Text {
 
 pub data TooSoon { attempts: List<Early> }
 
-// The recording has each of the timeline's events, with its time, and nothing else.
+// The recording has each of the timeline's events, with its time, and nothing else. They start
+// from the same state.
 spec fn Recording.matches(self, timeline: Timeline) -> Bool {
   @events.size == timeline.entries.size
+    and (@events.is_empty() or (@starts_in else :off) == timeline.starts_in)
     and every i, entry in timeline.entries { @events[i].matches(entry) }
 }
 
@@ -52,7 +55,13 @@ fn Recording.of(timeline: Timeline) -> Recording {
 
   events =
     timeline.entries.map(entry => Recorded { at_micros: entry.at.micros(), event: entry.event })
-  Recording { datasheet: timeline.delays.datasheet, events }
+  starts_in = if events.is_empty() or timeline.starts_in == :off {
+    none
+  } else {
+    timeline.starts_in
+  }
+
+  Recording { datasheet: timeline.delays.datasheet, starts_in, events }
 }
 
 // Anyone may have edited the file, so each event is checked against the panel's rules.
@@ -67,7 +76,7 @@ fn Recording.checked_timeline(self, delays: Delays) -> Timeline {
     }
   }
 
-  var timeline = Timeline(delays)
+  var timeline = Timeline(delays, @starts_in else :off)
   for index, recorded in @events {
     invariant timeline.entries.size == index and identical(timeline.delays, delays)
 

@@ -52,6 +52,47 @@ test "any timeline reads back the same, with its failures and forced power-offs"
   expect decode(encode(timeline)) == timeline
 }
 
+test "a timeline that was cleared in any state reads back the same" (
+  start: State,
+  moves: List<(Move, u32)>,
+  end: State,
+  numbers: Numbers?,
+) {
+  var timeline = Timeline(delays_of(numbers))
+  timeline.make(:reach(start), 0s)
+  timeline.clear()
+  for (move, extra_micros) in moves { timeline.make(move, Int(extra_micros) * 1us) }
+  timeline.make(:reach(end), 0s)
+  if timeline.entries.is_empty() {
+    expect encode(timeline) == encode(Timeline(timeline.delays))
+  } else {
+    expect decode(encode(timeline)) == timeline
+    expect encode(timeline).contains("starts_in") == (start != :off)
+  }
+}
+
+const from_standby =
+  `{"starts_in":"standby","events":[{"at_micros":120000,"event":{"done":"backlight_on"}}]}`
+
+test "a file names the state that it starts in, and is checked from there" {
+  var timeline = Timeline(built_in, :standby)
+  timeline.make(:reach(:on), 0s)
+  expect encode(timeline) == from_standby + "\n"
+  expect decode(from_standby) == timeline
+  expect decode(from_standby.replace("120000", "119999")) fails Impossible.refused(1, :too_soon)
+  expect decode_by(from_standby, acme()) fails TooSoon {
+    attempts: [Early { number: 1, step: :backlight_on, gap: 120ms, minimum: 250ms }],
+  }
+
+  for (right, wrong) in [("standby", "off"), ("standby", "on"), ("starts_in", "start")] {
+    expect decode(from_standby.replace(right, wrong)) fails Impossible.refused(1, :out_of_order)
+  }
+
+  for wrong in [`"partway"`, "null", "3"] {
+    expect decode(from_standby.replace(`"standby"`, wrong)) fails json.Error { .. }
+  }
+}
+
 test "a file that breaks the panel's rules is refused" {
   expect decode(file_with([logic_on.replace("500000", "499999")])) fails Impossible.refused(
     1,
