@@ -46,10 +46,11 @@ claim never uses Timeline.add except [
 claim never uses files except [io.read, io.save_new]
 
 // Lost output outranks a late step, but the runtime only gives its 101 in place of a 0.
-fn exit_code_for(timeline: Timeline) -> u8 {
-  claim (result != 0) == any index in 0..timeline.entries.size { timeline.is_late(index) }
+fn exit_code_for(timeline: Timeline, has_cleared_late_step: Bool = false) -> u8 {
+  claim (result != 0)
+    == (has_cleared_late_step or any index in 0..timeline.entries.size { timeline.is_late(index) })
 
-  if not timeline.has_late_step() { return 0 }
+  if not (has_cleared_late_step or timeline.has_late_step()) { return 0 }
   if Stdout.flush() is :failed(reason) and reason != :busy { 101 } else { 1 }
 }
 
@@ -70,7 +71,8 @@ fn run_session(faults: List<Step>, delays: Delays) -> u8 {
     session.run(edit sequencer)
   }
 
-  if is_ok and not input.has_errors { exit_code_for(sequencer.timeline) } else { 1 }
+  if not is_ok or input.has_errors { return 1 }
+  exit_code_for(sequencer.timeline, sequencer.has_cleared_late_step)
 }
 
 fn load_timeline(path: Path, given: Delays) -> Timeline {

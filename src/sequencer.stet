@@ -7,7 +7,11 @@ import ./panel { Lines, Step }
 import ./timeline { Event, Timeline }
 
 // It can't be copied, since a copy's timeline would miss what the other did to the board.
-pub unique type Sequencer { started: MonotonicTime, pub readonly timeline: Timeline }
+pub unique type Sequencer {
+  started: MonotonicTime,
+  pub readonly timeline: Timeline,
+  pub readonly has_cleared_late_step: Bool = false,
+}
   claim every method { identical(@timeline.delays, old @timeline.delays) }
 
   // Until it's cleared, times count from the same moment, and no entry is changed or lost.
@@ -108,6 +112,7 @@ pub fn Sequencer.force_off(edit self) {
 pub fn Sequencer.clear(edit self) {
   proved require @lines().state() is not none
 
+  if @timeline.has_late_step() { @has_cleared_late_step = true }
   @started += @timeline.latest().at
   @timeline.clear()
 }

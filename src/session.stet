@@ -21,6 +21,7 @@ table Action | meaning: Str {
   off        | "everything off"
   replay     | "play back the timeline so far"
   save       | "write the timeline so far to a file"
+  clear      | "drop the timeline so far, and leave the panel alone"
   quit       | "power down in order, and leave"
 }
 
@@ -116,6 +117,14 @@ fn save(sequencer: Sequencer) -> Bool {
   true
 }
 
+fn clear(edit sequencer: Sequencer) {
+  proved require sequencer.lines().state() is not none
+
+  dropped = sequencer.timeline.entries.size
+  sequencer.clear()
+  Console.print("Cleared {dropped.with_noun("event", "events")}.")
+}
+
 // Returns false if the operator's last try at saving didn't save anything.
 pub fn run(edit sequencer: Sequencer) -> Bool {
   proved require sequencer.lines() == State.off.lines()
@@ -133,6 +142,7 @@ pub fn run(edit sequencer: Sequencer) -> Bool {
       :off => state = move_to(edit sequencer, state, :off)
       :replay => replay.play(sequencer.timeline)
       :save => is_save_failed = not save(sequencer)
+      :clear => clear(edit sequencer)
       :quit => {
         if state != :off { state = move_to(edit sequencer, state, :off) }
 

@@ -45,6 +45,15 @@ printf 'standby\noff\nretry\n' |
   exits_with 101 "$PROGRAM" --panel tight --fail logic-off > /dev/full 2> /dev/null
 exits_with 101 "$PROGRAM" --replay late.json > /dev/full 2> /dev/null
 
+# It still counts once it's been cleared, but isn't in a later save.
+printf 'standby\noff\nretry\nclear\nstandby\nsave\ncleared.json\n' |
+  exits_with 1 "$PROGRAM" --panel tight --fail logic-off > cleared
+grep -q '^Cleared 7 events.$' cleared
+grep -q '^Saved 3 events.$' cleared
+printf 'standby\noff\nretry\nclear\n' |
+  exits_with 101 "$PROGRAM" --panel tight --fail logic-off > /dev/full 2> /dev/null
+"$PROGRAM" --replay cleared.json > replayed
+
 rm tight
 exits_with 1 "$PROGRAM" --replay late.json > replayed
 rows late > expected_rows

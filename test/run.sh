@@ -27,6 +27,14 @@ END
 rows live > expected
 rows replayed | diff expected -
 
+# After a clear in standby, the backlight still waits for its delay, and the rest replays.
+printf 'standby\nclear\non\noff\nsave\ncleared.json\n' | "$PROGRAM" > live
+rows live | cut -c 28- | diff events -
+rows live | awk 'NR == 4 { exit $1 + 0 != $2 + 0 || $2 + 0 < 120 }'
+"$PROGRAM" --replay cleared.json > replayed
+rows live | tail -n 5 > expected
+rows replayed | diff expected -
+
 # Power is forced off after a yes, and not without one.
 printf 'on\nforce\nyes\n' | "$PROGRAM" --fail analog-on > forced
 grep -q 'FORCED power-off' forced
