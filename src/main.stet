@@ -42,6 +42,10 @@ claim never uses Timeline.add except [
   recording.decode_by,
 ]
 
+// Nothing that's recorded is dropped, except by the main menu's `clear`.
+claim never uses Timeline.clear except [Sequencer.clear]
+claim never uses Sequencer.clear except [session.clear]
+
 // No file is ever replaced or removed.
 claim never uses files except [io.read, io.save_new]
 

@@ -164,7 +164,15 @@ pub proof fn reads_back(timeline: Timeline) {
 
   claim decode(encode(timeline)).entries == timeline.entries
   claim decode(encode(timeline)).delays == timeline.delays
+  claim timeline.entries.is_empty() or decode(encode(timeline)).starts_in == timeline.starts_in
   claim every index in 0..timeline.entries.size {
     decode(encode(timeline)).is_late(index) == timeline.is_late(index)
   }
+
+  recording = Recording.of(timeline)
+  prove json.decode<Recording>(json.encode(recording)) == recording
+  prove json.decode<Recording>(encode(timeline)) == recording
+  prove parse(encode(timeline)) == recording
+  prove parse(encode(timeline)).matches(timeline)
+  prove Delays { datasheet: parse(encode(timeline)).datasheet } == timeline.delays
 }

@@ -14,9 +14,13 @@ pub unique type Sequencer {
 }
   claim every method { identical(@timeline.delays, old @timeline.delays) }
 
+  // The latest change's time is one that the clock can show.
+  claim @started + @timeline.latest().at - @started == @timeline.latest().at
+
   // Until it's cleared, times count from the same moment, and no entry is changed or lost.
   claim every method except [clear] {
     @started == old @started
+      and @has_cleared_late_step == old @has_cleared_late_step
       and @timeline.starts_in == old @timeline.starts_in
       and (old @timeline).entries.is_prefix_of(@timeline.entries)
   }
@@ -26,6 +30,7 @@ pub fn Sequencer.new(take delays: Delays) -> Sequencer {
   // The first delay counts from now.
   claim last Clock.monotonic returned now and result.started == now
   claim result.timeline.entries.is_empty() and identical(result.timeline.delays, old delays)
+  claim result.timeline.starts_in == :off and not result.has_cleared_late_step
 
   Sequencer { started: Clock.monotonic(), timeline: Timeline(delays) }
 }
@@ -55,7 +60,7 @@ fn Sequencer.wait_out(self, delay: Duration) -> Duration {
 }
 
 fn Sequencer.record(edit self, at: Duration, event: Event) {
-  proved require @timeline.refuses(at, event) is none
+  proved require @timeline.refuses(at, event) is none and @started + at - @started == at
 
   index = @timeline.entries.size
   @timeline.add(at, event)
@@ -111,6 +116,15 @@ pub fn Sequencer.force_off(edit self) {
 // Drops the timeline so far. The next delay still counts from the latest change.
 pub fn Sequencer.clear(edit self) {
   proved require @lines().state() is not none
+  claim @timeline.entries.is_empty() and @lines() == old @lines()
+
+  // Time 0 is now the moment of the latest change, so no delay is cut short or begun again.
+  claim @timeline.latest().at == 0s and @started - old @started == (old @timeline).latest().at
+
+  // No late step is forgotten, and none is made up.
+  claim @has_cleared_late_step
+    == (old @has_cleared_late_step
+      or any index in 0..(old @timeline).entries.size { (old @timeline).is_late(index) })
 
   if @timeline.has_late_step() { @has_cleared_late_step = true }
   @started += @timeline.latest().at

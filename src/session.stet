@@ -119,6 +119,8 @@ fn save(sequencer: Sequencer) -> Bool {
 
 fn clear(edit sequencer: Sequencer) {
   proved require sequencer.lines().state() is not none
+  claim never uses Board
+  claim sequencer.timeline.entries.is_empty() and sequencer.lines() == old sequencer.lines()
 
   dropped = sequencer.timeline.entries.size
   sequencer.clear()
@@ -129,6 +131,12 @@ fn clear(edit sequencer: Sequencer) {
 pub fn run(edit sequencer: Sequencer) -> Bool {
   proved require sequencer.lines() == State.off.lines()
   claim sequencer.lines() == State.off.lines()
+
+  // The timeline is only cleared if the operator chose that, and then before the menu comes back.
+  claim before Sequencer.clear { last choose_action returned :clear }
+  claim before choose_action {
+    after choose_action returned :clear { Sequencer.clear called }
+  }
 
   sequencer.timeline.delays.announce()
   var state = State.off, is_save_failed = false

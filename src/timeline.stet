@@ -102,6 +102,12 @@ pub type Timeline {
     }
   }
 
+  // A release that's been cleared came no later than time 0. So unless the backlight was on by
+  // then, it stays off for its minimum delay after that too.
+  claim every entry in @entries {
+    if entry.lines.backlight and @starts_in != :on { entry.at >= @delays.minimum(:backlight_on) }
+  }
+
 pub fn Timeline.new(take delays: Delays, starts_in: State = :off) -> Timeline {
   Timeline { delays, starts_in }
 }
@@ -124,6 +130,7 @@ pub fn Timeline.add(edit self, at: Duration, event: Event) {
 // Drops every entry. The next one is timed from the last of them.
 pub fn Timeline.clear(edit self) {
   proved require @lines().state() is not none
+  claim @entries.is_empty() and @lines() == old @lines()
 
   @starts_in = @lines().state() else panic("the panel is in one of its states")
   @entries.clear()
@@ -144,6 +151,25 @@ pub spec fn Timeline.is_late(self, index: Int) -> Bool {
     and entry.event is :done(step)
     and @delays.maximum(step) is some(maximum)
     and entry.at - last_done_at(@entries, index) > maximum
+}
+
+// A maximum never counts from a step that's been cleared, so a clear changes no later row's mark.
+pub proof fn maximum_counts_from_an_entry(timeline: Timeline, index: Size) {
+  require timeline.entries.get(index)?.event is some(:done(step))
+    and timeline.delays.maximum(step) is not none
+
+  claim any i in 0..index { timeline.entries[i].event is :done(_) }
+
+  only_steps_leave_a_state(timeline, index)
+}
+
+proof fn only_steps_leave_a_state(timeline: Timeline, index: Size) {
+  require index <= timeline.entries.size
+
+  claim entry_before(timeline.starts_in, timeline.entries, index).lines.state() is not none
+    or any i in 0..index { timeline.entries[i].event is :done(_) }
+
+  if index > 0 { only_steps_leave_a_state(timeline, index - 1) }
 }
 
 // Failed attempts don't restart a maximum, since the panel stays half powered through them.
