@@ -169,6 +169,7 @@ pub proof fn reads_back(timeline: Timeline) {
     decode(encode(timeline)).is_late(index) == timeline.is_late(index)
   }
 
+  // The text gives back the same recording, and `checked_timeline` accepts any that matches.
   recording = Recording.of(timeline)
   prove json.decode<Recording>(json.encode(recording)) == recording
   prove json.decode<Recording>(encode(timeline)) == recording
