@@ -20,8 +20,12 @@ These are the built-in delays. `--panel FILE` replaces them with your own panel'
 
 On a terminal, type a choice's whole word in either case, or move to it with the arrow keys, and
 press Enter. From a pipe, give one word on each line. The menu has `on`, `standby`, `off`, `replay`,
-`save` and `quit`, and after a failure it has `retry`, `back` and `force`. Leaving powers the panel
-down in order.
+`save`, `clear` and `quit`, and after a failure it has `retry`, `back` and `force`. Leaving powers
+the panel down in order.
+
+`clear` drops the timeline so far and leaves the panel as it is, whether that's off, standby or on.
+`replay` and `save` then cover only the rows that follow, whose times count from the last row that
+was dropped. A late row that's been cleared still makes the session's exit code 1.
 
 Esc, Ctrl-C and Ctrl-D are no answer, whatever you've typed. A menu can be answered ahead, but on a
 terminal the warning drops whatever was typed before it appeared.
@@ -84,13 +88,13 @@ line as it was. The simulated board is proved to. They also trust the clock and 
 - Lines only come up in the order above and go down in its reverse, unless power is forced off.
 - No step is sent to the board until its minimum delay has passed, by the datasheet, or by the table
   above if there's none. That counts from when the board finished the change before it, even if that
-  was a failed attempt or a forced power-off.
+  was a failed attempt or a forced power-off, or has been cleared.
 - A datasheet that's accepted has no bad line and every one of its lines is used. Its name and all
   eight steps come from those lines, and never from the built-in delays. Splitting the file into
   lines, reading their words and numbers, and accepting every good file are only tested.
 - A row is marked exactly when its step was done later than its maximum after the last step that was
-  done. Time spent in off, standby or on never makes the next step late. The mark's wording and the
-  exit code are only tested.
+  done. Time spent in off, standby or on never makes the next step late, and no maximum counts from
+  a row that's been cleared. The mark's wording and the exit code are only tested.
 - A plan is printed before any step is driven. Unless a step fails or the program is stopped, the
   board gets just those steps, in that order, and the panel reaches the target. The wording of the
   plan's rows is only tested.
@@ -106,11 +110,15 @@ line as it was. The simulated board is proved to. They also trust the clock and 
   the warning, and its answer was `y` or `yes`, in either case. The timeline then records it as
   forced. Showing the warning and reading the answer from the keyboard or a pipe are only tested.
 - A session has one timeline. It gains one entry for each attempt and each forced power-off, and
-  nothing else, and no entry is changed or lost.
+  nothing else. No entry is changed, and none is lost unless you choose `clear`.
+- `clear` drops every entry, and never touches the board. Times then count from the last entry that
+  was dropped. The datasheet stays, and the session remembers whether a dropped row was late. The
+  count that it prints is only tested.
 - A saved timeline reads back with the same datasheet, events, times and late steps, including
-  failures and forced power-offs. A timeline that's loaded from any other file keeps the panel's
-  order and the minimums in use and ends in a state, or it's refused. A replay never touches the
-  board, and a save never replaces a file.
+  failures and forced power-offs, whichever state it was cleared in. A timeline that's loaded from
+  any other file keeps the panel's order and the minimums in use, from the state that it says it
+  starts in, and ends in a state, or it's refused. A replay never touches the board, and a save
+  never replaces a file.
 - A datasheet that's given with `--replay` is the one in use, and the attempts that are found to be
   too soon by it are just those that were, in order. Reporting that list is only tested.
 - The program's own code can't crash at an index, an overflow or a broken precondition.
@@ -127,6 +135,8 @@ cut short, which Stet's library says can't happen.
 - That input that can't be read makes the exit code 1.
 - That a refusal names a datasheet's first bad line, and that a bad saved datasheet is refused.
 - The printed rows and messages, and the pace of a replay.
+- That a generated session takes the same steps, with the same gaps, marks and exit code, with its
+  clears as without them, and that its save replays just the rows since the last one.
 - Powering down at a signal, at a closed output pipe or at the end of the input. Nothing can be read
   from a closed pipe, so there the tests know the steps only by how long they take.
 - Noticing that the program has been stopped, raising no line after that, and finishing the
