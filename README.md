@@ -79,52 +79,60 @@ is played, and the exit code is 1.
 
 ## What's proved
 
-These hold whichever steps fail and whatever you answer. They're about what's sent to the board and
-what it answers, so they assume that it does what it reports, and that a failed step leaves its
-line as it was. The simulated board is proved to. They also trust the clock and Stet's libraries.
+These rules hold whichever steps fail and whatever you answer. They assume that the board does what
+it reports, and that a failed step leaves its line as it was. Both are proved of the simulated
+board. They also trust the clock and Stet's libraries.
 
+The proofs stop short of these jobs, which are only tested:
+- **The datasheet in use:** reading the file that `--panel` names, and handing it to the session or
+  the replay. The rules go by the datasheet that's handed over, or by the table above if none is.
+- **Your answers:** showing each question, reading your answer, and running just what you chose.
+- **The output:** the wording of rows and messages, the counts and the exit code.
+- **Stops:** noticing a signal, a closed output pipe or the end of the input.
+
+Order and delays:
 - The backlight is never on unless both rails are up and reset was released at least the backlight's
   minimum delay earlier.
 - Lines only come up in the order above and go down in its reverse, unless power is forced off.
-- No step is sent to the board until its minimum delay has passed, by the datasheet, or by the table
-  above if there's none. That counts from when the board finished the change before it, even if that
-  was a failed attempt or a forced power-off, or has been cleared.
-- A datasheet that's accepted has no bad line and every one of its lines is used. Its name and all
-  eight steps come from those lines, and never from the built-in delays. Splitting the file into
-  lines, reading their words and numbers, and accepting every good file are only tested.
-- A row is marked exactly when its step was done later than its maximum after the last step that was
-  done. Time spent in off, standby or on never makes the next step late, and no maximum counts from
-  a row that's been cleared. The mark's wording and the exit code are only tested.
-- A plan is printed before any step is driven. Unless a step fails or the program is stopped, the
-  board gets just those steps, in that order, and the panel reaches the target. The wording of the
-  plan's rows is only tested.
-- A transition that ends has reached its target, put the lines back as they stood when it began, or
-  been forced off. A session that ends without being killed leaves the panel off.
-- Unless the program is being stopped, you're asked what to do after every failed step, before any
-  other step is taken. Showing that menu, and noticing a stop, are only tested.
-- A transition makes at most 8 attempts, and 8 more after each one that fails, and each failure of
-  the simulated board uses up one of its faults. Once you've picked one of a failure's three
-  choices, they're only offered again if it was `force` and you didn't say yes. That each wait for a
-  delay or an answer ends is only tested.
-- Power is only forced off when a step has failed, the latest typed question in that transition was
-  the warning, and its answer was `y` or `yes`, in either case. The timeline then records it as
-  forced. Showing the warning and reading the answer from the keyboard or a pipe are only tested.
-- A session has one timeline. It gains one entry for each attempt and each forced power-off, and
-  nothing else. No entry is changed, and none is lost unless you choose `clear`.
-- `clear` drops every entry, and never touches the board. Times then count from the last entry that
-  was dropped. The datasheet stays, and the session remembers whether a dropped row was late. The
-  count that it prints is only tested.
-- A saved timeline reads back with the same datasheet, events, times and late steps, including
-  failures and forced power-offs, whichever state it was cleared in. A timeline that's loaded from
-  any other file keeps the panel's order and the minimums in use, from the state that it says it
-  starts in, and ends in a state, or it's refused. A replay never touches the board, and a save
-  never replaces a file.
-- A datasheet that's given with `--replay` is the one in use, and the attempts that are found to be
-  too soon by it are just those that were, in order. Reporting that list is only tested.
-- The program's own code can't crash at an index, an overflow or a broken precondition.
+- No step is sent to the board until its minimum delay has passed. That counts from when the board
+  finished the change before it, even a failed attempt, a forced power-off or one that's been
+  cleared.
+- A row is marked LATE exactly when its step was done past its maximum, counting from the last step
+  that was done. Resting in off, standby or on never makes a step late, and no maximum counts from a
+  row that's been cleared.
+- A datasheet is used whole or refused, and never filled in from the built-in delays. That's proved
+  from its lines once they've been read. Reading them, refusing a line that can't be read and
+  accepting every good file are only tested.
 
-One thing is checked at run time: the program stops with a panic if the sleep for a delay is ever
-cut short, which Stet's library says can't happen.
+Transitions and failures:
+- A plan is printed before any step is taken. Unless a step fails or the program is stopped, the
+  board gets just those steps, in that order, and the panel reaches the target.
+- A transition ends at its target, back where it began, or forced off. A session leaves the panel
+  off, unless the program is killed.
+- Unless the program is being stopped, you're asked what to do after every failed step, before any
+  other step is taken. Once you've chosen, you're only asked again about that failure if you chose
+  `force` and then didn't say yes.
+- Only failures can keep a transition going. It makes at most 8 attempts, and 8 more for each that
+  fails. Each failure uses up one of the simulated board's faults. That every wait ends is only
+  tested.
+- Power is only forced off after a step has failed and you've just answered the warning with `y` or
+  `yes`, in either case. The timeline then records it as forced.
+
+The timeline:
+- It gains one row for each attempt and each forced power-off, and nothing else. No row is changed,
+  and none is lost unless you choose `clear`.
+- Clearing drops every row, and never touches the board. Times then count from the last row that was
+  dropped. The datasheet stays, and the session remembers whether a dropped row was late.
+- A saved timeline reads back with the same datasheet, events, times and late steps, even one that
+  starts in standby or on after a `clear`. A save never replaces a file.
+- A replay never touches the board. Its file is refused unless it keeps the panel's order and
+  minimum delays, from the state that it says it starts in, and ends in off, standby or on.
+- With `--replay` and `--panel`, just the attempts that came too soon are listed, in order. Finding
+  them by a datasheet is proved. That it's the given one, and not the saved one, is only tested.
+
+The program's own code can't crash at an index, an overflow or a broken precondition. One thing is
+checked at run time: the program stops with a panic if the sleep for a delay is ever cut short,
+which Stet's library says can't happen.
 
 ## What's only tested
 
