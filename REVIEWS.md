@@ -73,3 +73,76 @@ are only tested.
 - The list of attempts that came too soon goes by the saved datasheet, and not the given one.
 - A datasheet's bad lines are skipped.
 - The menu's `clear` powers the panel down first.
+
+## 2027-01-07, second review, at 4002d06
+
+This looked where the review above didn't, and the code hasn't changed since. All of it was run on
+the built program, with "a terminal" as above. What README.md calls proved wasn't checked again.
+
+### Bugs, worst first
+
+**5. A line is raised after a stop, if the program was held up when the stop came.**
+- Input: in a terminal, choose `on`. Press Ctrl-S once the plan is printed, and Ctrl-C 1.5 s later.
+- Right: the logic rail, which came up during the pause, goes down again, and nothing else comes up.
+  By NOTES.md, no line is raised after the stop.
+- Seen, 8 times of 8: `analog rail on` is done after the Ctrl-C, and only then does it roll back.
+  It's the same with `TERM=dumb`, and with SIGTERM, SIGHUP or SIGQUIT followed by Ctrl-Q.
+- It can light the backlight. With README.md's datasheet and `reset-release 1000`, press Ctrl-S
+  after `analog rail on`, and Ctrl-C 2 s later. It prints `backlight on [on]` and `Reached on.`
+  before it powers down, 5 times of 5.
+- It also happens with no paused output. In bash, choose `on`, press Ctrl-Z just after
+  `reset released [standby]`, and run `kill %1` half a second later. The backlight came on after the
+  kill, 7 times of 10.
+- Each time, one line was raised, and the panel then went down in order. This isn't bug 2, where the
+  power-down is cut short.
+
+**6. If the output lags, a `y` that's typed before the warning appears forces the power off.**
+- Input: in a terminal, run the program through a slow logger, as below. Choose `on`. At the three
+  choices type `force`, Enter, and 0.3 s later, with no warning on the screen yet, `y`, Enter.
+
+      tmp/main --fail analog-on 2>&1 | while read -r l; do sleep 0.5; echo "$l"; done
+
+- Right: the `y` is dropped, and the warning waits for its own answer. That's rule 8 of NOTES.md,
+  which makes no exception for piped output, and NOTES.md counts `2>&1 | tee` as a terminal.
+- Seen, 3 times of 3: `FORCED power-off, ordered teardown skipped [off]`. It's the same with a lag
+  of 0.1 s and a `y` after 80 ms.
+
+**7. Logging a session with `| tee` garbles the screen.**
+- Input: in an 80-column tmux, `tmp/main --fail backlight-on | tee log`. Choose `on`, `retry`,
+  `off`, `clear` and `quit`, each after its menu has appeared.
+- Right: whole lines, each from the left edge, as SPEC.md asks. That's how it looks with
+  `2>&1 | tee log`, or with no pipe.
+- Seen, 19 times of 20: lines start where the one before ended, and wrap in the middle of a word.
+
+          1108.035     +457.171  backlight on [on]
+                                                  Reached on.
+
+                                                             Panel: on (logic on, anal
+      og on, reset released, backlight on)
+
+- A line can also land inside the menu, as in `> on       Panel: off (logic off, ...`. With a filter
+  that takes 20 ms a line, the plan and the rows overwrite the three choices after a failure, so
+  that `back` and its meaning can't be read. The steps themselves were right.
+
+### Gaps, for the owner to decide
+- **A repeated `--panel` or `--replay` drops all but the last, with no warning.**
+  `--replay missing.json --replay good.json` exits with 0. So does a check by two datasheets, when
+  the run is too fast for the first.
+- **Ctrl-Z suspends a transition between two states.** The panel stays as it is until `fg`, `bg` or
+  a kill. NOTES.md doesn't mention Ctrl-Z.
+
+### Tried, with no bug found
+- Ctrl-Z at the menu, and then `fg`, `bg` or `kill`. A piped session in the background, and `nohup`.
+  The terminal's modes and cursor after `quit`, Ctrl-C and three signals.
+- Terminals of size 0, one row or one column, a resize while typing, and an unset or unknown `TERM`.
+- On a terminal: answers from a slow pipe, a closed output pipe with a 7 s power-down, and a closed
+  standard error. A `force` and `yes` that were waiting in the input weren't acted on after a stop.
+- Four sessions saving to one name at once, 100 times: one won each time, and its file was whole.
+  SIGTERM during 300 saves left a file just when it said `Saved`, and no temporary one. Saves with a
+  file size limit of 0 and in a deleted folder.
+- A datasheet or save from a pipe or `/dev/stdin`, a datasheet replaced during the session, and the
+  program piped into itself.
+- Saves that were reformatted, doubled or nested, or had a step twice in their datasheet, two cases
+  in one event, nulls or other spellings of a number.
+- A paste of 200,000 characters takes 0.1 s. Sent as plain keys, 20,000 take 30 s, but nobody would
+  type that many.
