@@ -2,48 +2,10 @@
 # Types at the built program, $PROGRAM, on a real pseudo-terminal. A simulated one doesn't gather
 # lines or act on Ctrl-C and Ctrl-D, as a real one does whenever no question is drawn on it.
 import os
-import pty
-import select
-import time
 
-ESC, CTRL_C, CTRL_D = "\x1b", "\x03", "\x04"
-DRAWN = 'TERM=xterm exec "$PROGRAM" {}'
-BY_LINES = ['TERM=dumb exec "$PROGRAM" {}', 'TERM=xterm "$PROGRAM" {} 2>&1 | cat']
+from pseudo_terminal import CTRL_C, CTRL_D, DRAWN, DUMB, ESC, Session
 
-
-class Session:
-    def __init__(self, command, options=""):
-        self.unread = b""
-        self.pid, self.terminal = pty.fork()
-        if self.pid == 0:
-            os.execvp("sh", ["sh", "-c", command.format(options)])
-
-    def __enter__(self):
-        self.wait_for("and leave")
-        return self
-
-    def __exit__(self, *_):
-        os.close(self.terminal)
-        os.waitpid(self.pid, 0)
-
-    def press(self, keys):
-        os.write(self.terminal, keys.encode())
-
-    # Returns what was shown before the text.
-    def wait_for(self, text):
-        deadline = time.monotonic() + 20
-        while text.encode() not in self.unread:
-            time_left = max(deadline - time.monotonic(), 0)
-            assert select.select([self.terminal], [], [], time_left)[0], (text, self.unread)
-            self.unread += os.read(self.terminal, 65536)
-        before, _, self.unread = self.unread.partition(text.encode())
-        return before.decode()
-
-    # Presses the keys, and checks that the text comes next, with no row of the timeline before it.
-    def expect_no_step(self, keys, text):
-        self.press(keys)
-        shown = self.wait_for(text)
-        assert " +" not in shown, shown
+BY_LINES = [DUMB, 'TERM=xterm "$PROGRAM" {} 2>&1 | cat']
 
 
 def check_no_answer(command, cancel):

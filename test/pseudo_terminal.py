@@ -1,0 +1,84 @@
+# Runs the built program, $PROGRAM, on a real pseudo-terminal, for the scripts in this folder.
+import errno
+import os
+import pty
+import re
+import select
+import time
+
+ESC, CTRL_C, CTRL_D = "\x1b", "\x03", "\x04"
+DRAWN = 'TERM=xterm exec "$PROGRAM" {}'
+DUMB = 'TERM=dumb exec "$PROGRAM" {}'
+
+POWER_UP = ["logic rail on", "analog rail on", "reset released [standby]", "backlight on [on]"]
+POWER_DOWN = [
+    "backlight off [standby]",
+    "reset asserted",
+    "analog rail off",
+    "logic rail off [off]",
+]
+
+
+# Picks out the timeline's rows, and drops their times.
+def events_in(output):
+    return re.findall(r"\+\d+\.\d{3}  ([^\r\n]*)", output)
+
+
+class Session:
+    def __init__(self, command, options=""):
+        self.shown, self.unread, self.exit_code = "", "", None
+        self.pid, self.terminal = pty.fork()
+        if self.pid == 0:
+            os.execvp("sh", ["sh", "-c", command.format(options)])
+
+    def __enter__(self):
+        self.wait_for("and leave")
+        return self
+
+    def __exit__(self, *_):
+        os.close(self.terminal)
+        if self.exit_code is None:
+            os.waitpid(self.pid, 0)
+
+    def press(self, keys):
+        os.write(self.terminal, keys.encode())
+
+    # Returns false if nothing was shown by the deadline, or nothing has the terminal open any more.
+    def read(self, deadline):
+        if not select.select([self.terminal], [], [], max(deadline - time.monotonic(), 0))[0]:
+            return False
+        try:
+            text = os.read(self.terminal, 65536).decode()
+        except OSError as error:
+            assert error.errno == errno.EIO
+            return False
+        self.shown += text
+        self.unread += text
+        return text != ""
+
+    # Returns what was shown before the text.
+    def wait_for(self, text):
+        deadline = time.monotonic() + 20
+        while text not in self.unread:
+            assert self.read(deadline), (text, self.unread)
+        before, _, self.unread = self.unread.partition(text)
+        return before
+
+    def watch(self, seconds):
+        deadline = time.monotonic() + seconds
+        while self.read(deadline):
+            pass
+
+    # Returns the exit code, or minus the signal that ended it.
+    def wait_for_exit(self):
+        began = time.monotonic()
+        self.watch(20)
+        assert time.monotonic() - began < 20, self.shown
+        self.exit_code = os.waitstatus_to_exitcode(os.waitpid(self.pid, 0)[1])
+        return self.exit_code
+
+    # Presses the keys, and checks that the text comes next, with no row of the timeline before it.
+    def expect_no_step(self, keys, text):
+        self.press(keys)
+        shown = self.wait_for(text)
+        assert " +" not in shown, shown
