@@ -524,6 +524,40 @@ test "y and yes get past the warning in either case, on a terminal or not" with 
   })
 }
 
+fn start_with_piped_answers(arguments: Str, answers: Str) -> HostProcess {
+  start_command(arguments, piped_input: answers.bytes, has_terminal: true)
+}
+
+test "on a terminal, the end of piped answers powers the panel down" with scenarios {
+  with_machine(() => {
+    retried = start_with_piped_answers("--fail logic-off", "on\n")
+    expect retried.wait_for_exit(5s) == 0
+    expect events_in(screen(retried))
+      == power_up + power_down[..3] + ["FAILED: logic rail off"] + power_down[3..]
+
+    for (answers, exit_code) in [("on", 0), ("on\nsave\n", 1)] {
+      app = start_with_piped_answers("", answers)
+      expect app.wait_for_exit(5s) == exit_code
+      expect events_in(screen(app)) == power_up + power_down
+      expect screen(app).contains("Nothing was saved.") == (exit_code == 1)
+    }
+  })
+}
+
+test "on a terminal, only the pipe that gives the answers can say yes" with scenarios {
+  with_machine(() => {
+    (answers, last_event) = each(
+      ("on\nforce", "logic rail off [off]"),
+      ("on\nforce\nyes", "FORCED power-off, ordered teardown skipped [off]"),
+    )
+
+    app = start_with_piped_answers("--fail analog-on", answers)
+    app.type_text("yes\r")
+    expect app.wait_for_exit(5s) == 0
+    expect events_in(screen(app)) == ["logic rail on", "FAILED: analog rail on", last_event]
+  })
+}
+
 test "a signal during a power-up rolls it back, with every delay kept" with scenarios {
   with_machine(() => {
     app = start_command("--fail analog-off")

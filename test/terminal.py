@@ -2,8 +2,10 @@
 # Types at the built program, $PROGRAM, on a real pseudo-terminal. A simulated one doesn't gather
 # lines or act on Ctrl-C and Ctrl-D, as a real one does whenever no question is drawn on it.
 import os
+import signal
 
-from pseudo_terminal import CTRL_C, CTRL_D, DRAWN, DUMB, ESC, Session
+from pseudo_terminal import CTRL_C, CTRL_D, DRAWN, DUMB, ESC, POWER_DOWN, POWER_UP
+from pseudo_terminal import Session, events_in
 
 BY_LINES = [DUMB, 'TERM=xterm "$PROGRAM" {} 2>&1 | cat']
 
@@ -48,6 +50,23 @@ def check_unreadable():
         session.expect_no_step("", "exit code 1\r")
 
 
+def check_end_of_answers(command):
+    with Session(command, "--fail logic-off") as session:
+        assert session.wait_for_exit() == 0
+        failure = ["FAILED: logic rail off"]
+        assert events_in(session.shown) == POWER_UP + POWER_DOWN[:3] + failure + POWER_DOWN[3:]
+
+
+def check_ctrl_c_with_piped_answers():
+    os.mkfifo("answers")
+    with Session("exec 0<> answers; rm answers; echo on >&0; " + DRAWN) as session:
+        session.wait_for("Panel: on")
+        session.wait_for("and leave")
+        session.press(CTRL_C)
+        assert session.wait_for_exit() == -signal.SIGINT
+        assert events_in(session.shown) == POWER_UP + POWER_DOWN
+
+
 for cancel in [ESC, CTRL_C, CTRL_D]:
     check_no_answer(DRAWN, cancel)
 for command in BY_LINES:
@@ -60,3 +79,6 @@ for command in [DRAWN] + BY_LINES:
     for early in ["y\r", "y", "y\r" * 3000]:
         check_yes_typed_ahead(command, early)
 check_unreadable()
+check_ctrl_c_with_piped_answers()
+check_end_of_answers("echo on | " + DRAWN)
+check_end_of_answers("echo on > answers; " + DRAWN + " < answers")
