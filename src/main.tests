@@ -6,7 +6,7 @@ import tasks
 import unix { FakeStderr, FakeTerminal, SignalKind }
 import extra/tui
 import server/scenarios {
-  HostProcess, becomes_true, read_file, write_file, run_command, start_command,
+  HostProcess, becomes_true, main_host, read_file, write_file, run_command, start_command,
 }
 import ./panel { State }
 import ./samples { Numbers, acme, acme_file }
@@ -511,6 +511,23 @@ test "at any question, input that can't be read is an error, and its plain end i
   expect events_in(printed) == power_up[..3] + failure + power_down[1..]
 }
 
+// A named pipe can get another writer after its end, and a file can grow.
+test "once the answers have ended at any question, nothing that follows is an answer"
+    with Terminal = FakeTerminal { attached: false },
+      Signals = FakeSignals.new(),
+      Env = FakeEnv.new(),
+      Stdin = FakeStdin.new([]),
+      Stdout = FakeStdout.new(),
+      Stderr = FakeStderr.new(),
+      Fs, Disk, FileInfo, FileControl = FakeDisk.new() {
+  for byte in each(Question.all).lead_up.bytes { Stdin.read.answer_next(:ok([byte])) }
+  Stdin.read.answer_next(:closed)
+  for byte in "on\nforce\nyes\n".bytes { Stdin.read.answer_next(:ok([byte])) }
+  _ = run_session([:backlight_on, :logic_off], built_in)
+  expect Stdin.read.calls.last()?.result == :closed
+  expect Stdin.read.calls.count(call => call.result == :closed) == 1
+}
+
 test "y and yes get past the warning in either case, on a terminal or not" with scenarios {
   with_machine(() => {
     has_terminal = each(false, true)
@@ -652,6 +669,34 @@ type FewFaults = List<Step> where it.size <= 6
 
 fn fault_options(faults: [Step]) -> Text {
   faults.map(step => "--fail {step.name.replace("_", "-")}").join(" ")
+}
+
+type Words = List<Word> where it.size <= 6
+type Word = on | standby | off | save | quit | retry | back | force | yes
+
+test "whatever is typed, piped answers give the same steps and exit code on a terminal as off one" (
+  words: Words,
+  has_line_feed: Bool,
+  faults: FewFaults,
+  bursts: Bursts,
+) with scenarios {
+  with_machine(() => {
+    answers = words.map(word => word.name).join("\n") + if has_line_feed { "\n" } else { "" }
+    app = start_with_piped_answers(fault_options(faults), answers)
+    for (pause_ms, burst) in bursts {
+      app.type_text(burst.keys)
+      _ = tasks.sleep(Int(pause_ms) * 1ms)
+    }
+
+    exit_code = app.wait_for_exit(1m)
+    for name in Word.all {
+      main_host().edit_disk(disk => { _ = disk.files.swap_remove(name.name) })
+    }
+
+    plain = run_command(fault_options(faults), input: answers.bytes)
+    expect exit_code == plain.exit_code
+    expect events_in(app.terminal_output()) == events_in(plain.stdout)
+  })
 }
 
 // The last change that the output shows left every line down, or nothing was changed.
