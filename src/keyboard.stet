@@ -66,7 +66,7 @@ pub fn ask(lead_in: [Str], question: Str, type_ahead: TypeAhead) -> Text? {
 }
 
 fn print_lines(lines: [Str]) {
-  terminal.prompt(screen => with ScreenIo = screen {
+  prompt(screen => with ScreenIo = screen {
     for line in lines {
       styled = tui.format_runs([Run { text: line, style: bold }], ScreenIo.palette())
       _ = ScreenIo.draw("{styled}\n")
@@ -166,8 +166,17 @@ fn run(drops_stray_enter: Bool, view: fn(edit ui.ViewProvider)) {
     uses_alt: false,  // Otherwise an Esc is lost if another key follows it quickly.
   }
 
-  ending = terminal.prompt(screen => with ScreenIo = screen { ui.run_without_undo(options, view) })
+  var is_interrupted = false
+  prompt(screen => with ScreenIo = screen {
+    is_interrupted = ui.run_without_undo(options, view) is :interrupted
+  })
 
   // The view can't tell a read that failed from the end of the input, so this reads again to see.
-  if ending is :interrupted and not tasks.is_canceled() { drop_typed_keys() }
+  if is_interrupted and not tasks.is_canceled() { drop_typed_keys() }
+}
+
+fn prompt(ask: fn(terminal.PromptIo)) {
+  // Once a pipe or a file has ended, terminal.prompt would read the keyboard in its place.
+  if not Terminal.is_terminal(:input) { fail terminal.NoTerminal {} }
+  terminal.prompt(ask)
 }

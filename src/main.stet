@@ -9,7 +9,7 @@ import ./datasheet { Delays, built_in }
 import ./datasheet_file
 import ./operator { Person }
 import ./panel { State, Step }
-import ./questions { InputErrors, InputLog }
+import ./questions { InputHistory, InputLog }
 import ./recording
 import ./recovery { Operator }
 import ./replay
@@ -71,7 +71,7 @@ fn run_session(faults: List<Step>, delays: Delays) -> u8 {
   }
 
   var sequencer = Sequencer(delays), input = InputLog()
-  is_ok = with InputErrors = edit input, Board = SimulatedBoard(faults), Operator = Person {} {
+  is_ok = with InputHistory = edit input, Board = SimulatedBoard(faults), Operator = Person {} {
     session.run(edit sequencer)
   }
 

@@ -516,13 +516,12 @@ test "once the answers have ended at any question, nothing that follows is an an
     with Terminal = FakeTerminal { attached: false },
       Signals = FakeSignals.new(),
       Env = FakeEnv.new(),
-      Stdin = FakeStdin.new([]),
+      Stdin = FakeStdin.new("on\nforce\nyes\n"),
       Stdout = FakeStdout.new(),
       Stderr = FakeStderr.new(),
       Fs, Disk, FileInfo, FileControl = FakeDisk.new() {
   for byte in each(Question.all).lead_up.bytes { Stdin.read.answer_next(:ok([byte])) }
   Stdin.read.answer_next(:closed)
-  for byte in "on\nforce\nyes\n".bytes { Stdin.read.answer_next(:ok([byte])) }
   _ = run_session([:backlight_on, :logic_off], built_in)
   expect Stdin.read.calls.last()?.result == :closed
   expect Stdin.read.calls.count(call => call.result == :closed) == 1

@@ -11,19 +11,26 @@ import ./keyboard { TypeAhead }
 import ./menu { Choice }
 
 // Input that can't be read is no answer, but the session has to know that it happened.
-pub port InputErrors {
+pub port InputHistory {
   report(reason: LogLine)
+
+  // The end is final, though a named pipe can get another writer and a file can grow.
+  note_end()
+  has_ended() readonly -> Bool
 }
 
-pub type InputLog { pub readonly has_errors: Bool = false }
+pub type InputLog { pub readonly has_errors: Bool = false, is_ended: Bool = false }
 
 pub fn InputLog.new() -> InputLog { InputLog {} }
 
-pub InputLog is InputErrors {
+pub InputLog is InputHistory {
   fn report(edit self, reason: LogLine) {
     Log.line("can't read the answer: {reason}")
     @has_errors = true
   }
+
+  fn note_end(edit self) { @is_ended = true }
+  fn has_ended(self) -> Bool { @is_ended }
 }
 
 // Returns the index of the choice.
@@ -35,7 +42,7 @@ pub fn choose(question: Str, choices: [Choice]) -> Size? {
       NoTerminal(_) => return choose_by_word(question, choices)
       Interrupted(_) => none
       system.FsError(reason) => {
-        InputErrors.report("{reason}")
+        InputHistory.report("{reason}")
         none
       }
     }
@@ -80,7 +87,7 @@ expect not ["", "n", "ye", "yes?", "yes no", "force", "1"].any(answer => is_yes(
 // Asks for a line of text. A blank one is no answer.
 pub fn ask(question: Str, type_ahead: TypeAhead = :kept) -> Text? {
   typed = ask_anywhere(question, type_ahead) catch e {
-    if e is system.FsError(reason) { InputErrors.report("{reason}") }
+    if e is system.FsError(reason) { InputHistory.report("{reason}") }
     none
   }
 
@@ -108,7 +115,7 @@ fn ask_anywhere(question: Str, type_ahead: TypeAhead) -> Text? {
 
 fn read_answer() -> Text? {
   line = read_line() catch e {
-    if e.reason is not :canceled { InputErrors.report("{e.reason}") }
+    if e.reason is not :canceled { InputHistory.report("{e.reason}") }
     return none
   }
 
@@ -116,9 +123,16 @@ fn read_answer() -> Text? {
 }
 
 fn read_line() -> List<u8>? {
-  if not Terminal.is_terminal(:input) { return io.read_stdin_line(system.no_limit) }
+  if not Terminal.is_terminal(:input) { return read_piped_line() }
 
   // Each read of a terminal gives one line, which is unfinished if Ctrl-D ended it.
   line = try io.read_stdin_chunk()
   if line.ends_with("\n") and not keyboard.has_cancel(line) { line } else { none }
+}
+
+fn read_piped_line() -> List<u8>? {
+  if InputHistory.has_ended() { return none }
+  line = io.read_stdin_line(system.no_limit)
+  if line is none { InputHistory.note_end() }
+  line
 }
