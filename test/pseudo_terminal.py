@@ -6,7 +6,7 @@ import re
 import select
 import time
 
-ESC, CTRL_C, CTRL_D = "\x1b", "\x03", "\x04"
+ESC, CTRL_C, CTRL_D, CTRL_Q, CTRL_S, CTRL_Z = "\x1b", "\x03", "\x04", "\x11", "\x13", "\x1a"
 DRAWN = 'TERM=xterm exec "$PROGRAM" {}'
 DUMB = 'TERM=dumb exec "$PROGRAM" {}'
 
@@ -42,6 +42,10 @@ class Session:
 
     def press(self, keys):
         os.write(self.terminal, keys.encode())
+
+    # This reaches the program if the command runs it by exec.
+    def send(self, signal):
+        os.kill(self.pid, signal)
 
     # Returns false if nothing was shown by the deadline, or nothing has the terminal open any more.
     def read(self, deadline):
