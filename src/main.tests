@@ -1090,6 +1090,21 @@ test "a stop waits out delays that come to more than 5 s" with scenarios {
   })
 }
 
+test "a stop at a drawn question waits out long delays too, despite Ctrl-C" with scenarios {
+  with_machine(() => {
+    write_file("slow", acme_file([(9, "analog-off 10000")]))
+    app = start_command("--panel slow --fail backlight-on", has_terminal: true)
+    for line in each(Question.all).lead_up.lines() { press(app, "{line}\r") }
+    _ = tasks.sleep(2s)
+    signal = each(SignalKind.int, :term)
+    app.signal(signal)
+    press(app, "\u{3}")
+    app.signal(:int)
+    expect app.wait_for_exit(9s) == 128 + signal.number
+    expect ends_off(screen(app))
+  })
+}
+
 test "a stop during the first delay ends the program at once" with scenarios {
   with_machine(() => {
     write_file("slow", acme_file([(3, "logic-on 10000")]))

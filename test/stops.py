@@ -1,9 +1,22 @@
 #!/usr/bin/env python3
 # Stops the built program while it's held up, which can't be done on a simulated machine.
 import re
-from signal import SIGTERM
+import time
+from signal import SIGHUP, SIGINT, SIGQUIT, SIGTERM, SIGXCPU
 
-from pseudo_terminal import CTRL_C, CTRL_S, DRAWN, POWER_DOWN, POWER_UP, Session, events_in
+from pseudo_terminal import CTRL_C, CTRL_Q, CTRL_S, DRAWN, DUMB, POWER_DOWN, POWER_UP
+from pseudo_terminal import Session, events_in
+
+STOP_SIGNALS = [SIGINT, SIGTERM, SIGHUP, SIGQUIT, SIGXCPU]
+STEPS = "logic-on analog-on reset-release backlight-on".split()
+STEPS += "backlight-off reset-assert analog-off logic-off".split()
+
+
+# Returns the option for a datasheet with these delays, and none before the other steps.
+def panel_with(delays):
+    with open("sheet", "w") as sheet:
+        sheet.write("name Any\n" + "".join(f"{step} {delays.get(step, 0)}\n" for step in STEPS))
+    return "--panel sheet"
 
 
 def check_ctrl_c_after_a_paused_stop():
@@ -22,4 +35,52 @@ def check_ctrl_c_after_a_paused_stop():
         assert exit_code == -SIGTERM
 
 
+# SIGINT keeps coming for longer than the 200 ms in which the runtime takes it for a repeat.
+def check_ctrl_c_never_kills(first, answers, moment, is_paused):
+    with Session(DRAWN, panel_with({"backlight-off": 150, "logic-off": 150})) as session:
+        session.press(answers)
+        session.wait_for(moment)
+        if is_paused:
+            session.press(CTRL_S)
+            session.watch(0.2)
+        session.send(first)
+        for keys in [CTRL_Q, ""]:
+            deadline = time.monotonic() + 0.25
+            while time.monotonic() < deadline:
+                session.send(SIGINT)
+                time.sleep(0.00002)
+            session.press(keys)
+        exit_code = session.wait_for_exit()
+        assert events_in(session.shown) == POWER_UP + POWER_DOWN, (first, events_in(session.shown))
+        assert exit_code in [-first, -SIGINT]
+
+
+# The limit is 5 s and a little, and its output is never taken.
+def check_time_limit(signal):
+    with Session(DUMB, panel_with({})) as session:
+        session.press(CTRL_S + "on\r")
+        session.watch(0.3)
+        stopped_at = time.monotonic()
+        session.send(signal)
+        assert session.wait_for_exit() == -signal
+        assert 5 <= time.monotonic() - stopped_at < 9
+
+
+# A shell without job control starts its background jobs in this way.
+def check_ignored_sigint():
+    with Session("trap '' INT; " + DRAWN, panel_with({})) as session:
+        session.send(SIGINT)
+        session.watch(0.1)
+        session.press("on\rquit\r")
+        assert session.wait_for_exit() == 0
+        assert events_in(session.shown) == POWER_UP + POWER_DOWN
+
+
+check_ignored_sigint()
+for signal in [SIGINT, SIGTERM]:
+    check_time_limit(signal)
+for first in STOP_SIGNALS:
+    check_ctrl_c_never_kills(first, "on\r", "Panel: on", is_paused=False)
+    for is_paused in [False, True]:
+        check_ctrl_c_never_kills(first, "on\rstandby\r", "from on to standby", is_paused)
 check_ctrl_c_after_a_paused_stop()
