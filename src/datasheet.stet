@@ -1,6 +1,7 @@
 // The delays that a panel goes by: those of its datasheet, or else the built-in ones.
 
 import ./millis { Millis }
+import ./output
 import ./panel { Step }
 
 // `min_ms` is the least time that has to pass after the change before a step.
@@ -88,5 +89,5 @@ pub fn Delays.maximum(self, step: Step) -> Duration? {
 }
 
 pub fn Delays.announce(self) {
-  if @datasheet is some(sheet) { Console.print("Datasheet: {sheet.name}") }
+  if @datasheet is some(sheet) { output.print("Datasheet: {sheet.name}") }
 }

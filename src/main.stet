@@ -3,11 +3,14 @@ must only panic explicitly
 
 import cli
 import io
+import screen_io { ScreenIo }
 import sockets
+import terminal
 import ./board { Board, SimulatedBoard }
 import ./datasheet { Delays, built_in }
 import ./datasheet_file
 import ./operator { Person }
+import ./output
 import ./panel { State, Step }
 import ./questions { InputHistory, InputLog }
 import ./recording
@@ -69,6 +72,9 @@ fn run_session(faults: List<Step>, delays: Delays) -> u8 {
       and question == "{operator.warning} [y/N]"
       and questions.spells_yes(answer)
   }
+
+  // A plain print would keep a signal from being acted on while nobody takes the output.
+  claim never uses Console.print except [output.print, terminal.prompt, ScreenIo]
 
   var sequencer = Sequencer(delays), input = InputLog()
   is_ok = with InputHistory = edit input, Board = SimulatedBoard(faults), Operator = Person {} {

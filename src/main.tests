@@ -507,8 +507,7 @@ test "at any question, input that can't be read is an error, and its plain end i
     []
   }
 
-  printed = Console.print.calls.map(call => call.args.t).join("\n")
-  expect events_in(printed) == power_up[..3] + failure + power_down[1..]
+  expect events_in(Stdout.out.utf8_lossy()) == power_up[..3] + failure + power_down[1..]
 }
 
 // A named pipe can get another writer after its end, and a file can grow.
@@ -756,6 +755,8 @@ fn expect_pipe_exit_after(app: HostProcess, time: Duration) {
 
 test "a pipe that's closed during a power-up rolls it back, with every delay kept" with scenarios {
   with_machine(() => {
+    sim.set_max_delay(0ms)
+
     // The last step fails once, which shows that it's tried, and retried with no question.
     app = start_command("--fail logic-off")
     app.type_text("on\nforce\nyes\n")

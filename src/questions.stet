@@ -9,6 +9,7 @@ import tasks
 import terminal { NoTerminal }
 import ./keyboard { TypeAhead }
 import ./menu { Choice }
+import ./output
 
 // Input that can't be read is no answer, but the session has to know that it happened.
 pub port InputHistory {
@@ -52,11 +53,10 @@ pub fn choose(question: Str, choices: [Choice]) -> Size? {
 }
 
 fn choose_by_word(question: Str, choices: [Choice]) -> Size? {
-  Console.print(question)
-  for choice in choices { Console.print("  {choice.label()}") }
+  output.print("{question}\n{choices.map(choice => "  {choice.label()}").join("\n")}")
   loop {
     if menu.find_word(choices, try read_answer()) is some(index) { return index }
-    Console.print(menu.reminder(choices))
+    output.print(menu.reminder(choices))
   }
 }
 
@@ -100,7 +100,7 @@ fn ask_anywhere(question: Str, type_ahead: TypeAhead) -> Text? {
   var lead_in = question.lines()
   last_line = lead_in.pop() else ""
   keyboard.ask(lead_in, last_line, type_ahead) catch NoTerminal(_) {
-    for line in lead_in { Console.print(line) }
+    for line in lead_in { output.print(line) }
 
     // A pipe gives all of its answers ahead.
     if type_ahead is :dropped and Terminal.is_terminal(:input) {
@@ -108,7 +108,7 @@ fn ask_anywhere(question: Str, type_ahead: TypeAhead) -> Text? {
       keyboard.drop_typed_keys()
     }
 
-    Console.print(last_line)
+    output.print(last_line)
     read_answer()
   }
 }

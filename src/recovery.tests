@@ -1,5 +1,6 @@
 import sim
 import sockets
+import system { FakeStdout }
 import tasks
 import ./board { SimulatedBoard }
 import ./datasheet { built_in }
@@ -14,7 +15,7 @@ Nobody is Operator {
   fn confirm_force_off(self) -> Operator.confirm_force_off { :no }
 }
 
-with Operator = Nobody {}, Signals = sockets.FakeSignals.new()
+with Operator = Nobody {}, Signals = sockets.FakeSignals.new(), Stdout = FakeStdout.new()
 
 fn events(sequencer: Sequencer) -> List<Event> {
   sequencer.timeline.entries.map(entry => entry.event)
@@ -104,6 +105,7 @@ test "a rollback that fails can turn around again"
 
 test "a yes forces power off at once, and the timeline marks it"
     with Board = SimulatedBoard([:backlight_on]) {
+  sim.set_max_delay(0ms)
   var sequencer = Sequencer(built_in)
   Operator.choose_recovery.answer_next(:force_off)
   Operator.confirm_force_off.answer_next(:yes)
@@ -196,6 +198,7 @@ test "a delay counts from the end of a slow step, a slow failure or a slow cut o
       busy_ms: [u8(200), 40, 3, 70].reversed(),
       changed_at: Clock.monotonic(),
     } {
+  sim.set_max_delay(0ms)
   Operator.choose_recovery.answer_next(:retry)
   Operator.choose_recovery.answer_next(:force_off)
   Operator.confirm_force_off.answer_next(:yes)

@@ -2,6 +2,7 @@
 
 import tasks
 import ./board { Board }
+import ./output
 import ./timeline { Timeline, heading }
 
 // This cuts short the operator's own pauses, and a datasheet's longer delays.
@@ -10,11 +11,11 @@ const longest_pause = 1s
 pub fn play(timeline: Timeline) {
   claim never uses Board
 
-  if timeline.entries.is_empty() { return Console.print("The timeline is empty.") }
+  if timeline.entries.is_empty() { return output.print("The timeline is empty.") }
 
-  Console.print(heading)
+  output.print(heading)
   for index in 0..timeline.entries.size {
     if tasks.sleep(min(timeline.gap_before(index), longest_pause)) is not :woke { return }
-    Console.print(timeline.row(index))
+    output.print(timeline.row(index))
   }
 }

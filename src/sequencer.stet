@@ -3,6 +3,7 @@
 import tasks
 import ./board { Board }
 import ./datasheet { Delays }
+import ./output
 import ./panel { Lines, Step }
 import ./timeline { Event, Timeline }
 
@@ -64,7 +65,7 @@ fn Sequencer.record(edit self, at: Duration, event: Event) {
 
   index = @timeline.entries.size
   @timeline.add(at, event)
-  Console.print(@timeline.row(index))
+  output.print(@timeline.row(index))
 }
 
 // Returns whether the step was done.

@@ -1,7 +1,12 @@
+import sim
+import system { FakeStdout }
 import ./board { SimulatedBoard }
 import ./datasheet { built_in }
 
+with Stdout = FakeStdout.new()
+
 test "each step waits for its own delay" with Board = SimulatedBoard([]) {
+  sim.set_max_delay(0ms)
   var sequencer = Sequencer(built_in)
   began = Clock.monotonic()
   expect sequencer.attempt(:logic_on)

@@ -7,6 +7,7 @@ import ./datasheet { Delays }
 import ./millis { in_short_ms }
 import ./panel { Lines, State, Step }
 import ./menu { Choice }
+import ./output
 import ./questions
 import ./recording
 import ./recovery
@@ -37,8 +38,7 @@ fn describe(lines: Lines) -> Text {
 fn choose_action(state: State) -> Action {
   if tasks.is_canceled() { return :quit }
 
-  Console.print("")
-  Console.print("Panel: {state.name} ({describe(Board.read_lines())})")
+  output.print("\nPanel: {state.name} ({describe(Board.read_lines())})")
   choices = Action.all.map(action => Choice { word: action.name, meaning: action.meaning })
   Action.all[questions.choose("What next?", choices) else return :quit]
 }
@@ -54,9 +54,10 @@ fn plan_row(delays: Delays, step: Step) -> Text {
 }
 
 fn print_plan(delays: Delays, steps: [Step]) {
-  claim Console.print.calls.map(call => call.args.t) == steps.map(step => plan_row(delays, step))
+  claim output.print.calls.size == 1
+  claim before output.print(text) { text == steps.map(step => plan_row(delays, step)).join("\n") }
 
-  for step in steps { Console.print(plan_row(delays, step)) }
+  output.print(steps.map(step => plan_row(delays, step)).join("\n"))
 }
 
 // Returns the state that the panel ends in.
@@ -78,15 +79,15 @@ fn move_to(edit sequencer: Sequencer, state: State, target: State) -> State {
   claim if is_undisturbed() { result == target }
 
   if target == state {
-    Console.print("The panel is already there.")
+    output.print("The panel is already there.")
     return state
   }
 
-  Console.print("Plan, from {state.name} to {target.name}:")
+  output.print("Plan, from {state.name} to {target.name}:")
   print_plan(sequencer.timeline.delays, panel.plan(state.lines(), target))
-  Console.print(heading)
+  output.print(heading)
   outcome = recovery.run_transition(edit sequencer, state, target)
-  Console.print(match outcome {
+  output.print(match outcome {
     :reached(end) => "Reached {end.name}."
     :rolled_back(end) => "Rolled back to {end.name}."
     :forced_off => "Power was FORCED off."
@@ -103,7 +104,7 @@ fn save(sequencer: Sequencer) -> Bool {
   claim result == io.save_new returned _
 
   name = questions.ask("Name for the new file, in this folder:") else {
-    Console.print("Nothing was saved.")
+    output.print("Nothing was saved.")
     return false
   }
 
@@ -113,7 +114,7 @@ fn save(sequencer: Sequencer) -> Bool {
     return false
   }
 
-  Console.print("Saved {sequencer.timeline.entries.size.with_noun("event", "events")}.")
+  output.print("Saved {sequencer.timeline.entries.size.with_noun("event", "events")}.")
   true
 }
 
@@ -124,7 +125,7 @@ fn clear(edit sequencer: Sequencer) {
 
   dropped = sequencer.timeline.entries.size
   sequencer.clear()
-  Console.print("Cleared {dropped.with_noun("event", "events")}.")
+  output.print("Cleared {dropped.with_noun("event", "events")}.")
 }
 
 // Returns false if the operator's last try at saving didn't save anything.
