@@ -1,12 +1,13 @@
 // Asks questions on a terminal, a key at a time. Fails with NoTerminal if it can't draw on one.
 
-import screen_io { ScreenIo }
+import screen_io { Interrupted, ScreenIo }
 import tasks
 import terminal
 import unix
 import extra/term_ui as ui
 import extra/tui { Run, Style }
 import ./menu { Choice, Menu, reminder }
+import ./stop
 
 const bold = Style { bold: true }
 
@@ -172,11 +173,14 @@ fn run(drops_stray_enter: Bool, view: fn(edit ui.ViewProvider)) {
   })
 
   // The view can't tell a read that failed from the end of the input, so this reads again to see.
-  if is_interrupted and not tasks.is_canceled() { drop_typed_keys() }
+  if is_interrupted { drop_typed_keys() }
 }
 
 fn prompt(ask: fn(terminal.PromptIo)) {
   // Once a pipe or a file has ended, terminal.prompt would read the keyboard in its place.
   if not Terminal.is_terminal(:input) { fail terminal.NoTerminal {} }
-  terminal.prompt(ask)
+
+  // Once the program is stopped, a Ctrl-C inside terminal.prompt would kill it.
+  if not stop.has_come() { stop.around_prompt(() => terminal.prompt(ask)) }
+  if stop.has_come() { fail Interrupted {} }
 }

@@ -18,6 +18,7 @@ import ./recovery { Operator }
 import ./replay
 import ./sequencer { Sequencer }
 import ./session
+import ./stop
 import ./timeline { Timeline }
 
 // Steps a simulated display panel through off, standby and on.
@@ -149,11 +150,5 @@ fn main() -> u8 {
 
   // A signal cancels the session, which then powers the panel down before the program ends.
   limit = stop_time_limit(options.faults, delays)
-  (code, received) = sockets.until_signal(
-    [:int, :term, :hup, :quit, :xcpu],
-    limit,
-    () => run_session(options.faults, delays),
-  )
-  if received is some(signal) { Signals.exit_with_signal(signal) }
-  code
+  stop.run_until_stopped(limit, () => run_session(options.faults, delays))
 }

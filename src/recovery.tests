@@ -1,5 +1,4 @@
 import sim
-import sockets
 import system { FakeStdout }
 import tasks
 import ./board { SimulatedBoard }
@@ -15,7 +14,7 @@ Nobody is Operator {
   fn confirm_force_off(self) -> Operator.confirm_force_off { :no }
 }
 
-with Operator = Nobody {}, Signals = sockets.FakeSignals.new(), Stdout = FakeStdout.new()
+with Operator = Nobody {}, Stdout = FakeStdout.new()
 
 fn events(sequencer: Sequencer) -> List<Event> {
   sequencer.timeline.entries.map(entry => entry.event)

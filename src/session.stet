@@ -1,7 +1,6 @@
 // The main menu, and what each of its choices does.
 
 import io
-import tasks
 import ./board { Board }
 import ./datasheet { Delays }
 import ./millis { in_short_ms }
@@ -13,6 +12,7 @@ import ./recording
 import ./recovery
 import ./replay
 import ./sequencer { Sequencer }
+import ./stop
 import ./timeline { heading }
 import ./transition { driven, is_undisturbed }
 
@@ -36,7 +36,7 @@ fn describe(lines: Lines) -> Text {
 
 // With no answer, as when the input has ended, the session is over.
 fn choose_action(state: State) -> Action {
-  if tasks.is_canceled() { return :quit }
+  if stop.has_come() { return :quit }
 
   output.print("\nPanel: {state.name} ({describe(Board.read_lines())})")
   choices = Action.all.map(action => Choice { word: action.name, meaning: action.meaning })

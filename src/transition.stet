@@ -1,10 +1,9 @@
 // A move from one state to another. Once it has begun, it has to be brought to an end.
 
-import sockets
-import tasks
 import ./board { Board }
 import ./panel { Lines, State, Step, route }
 import ./sequencer { Sequencer }
+import ./stop
 
 pub unique type Transition {
   pub readonly origin: State,
@@ -44,8 +43,8 @@ pub fn Transition.head_down(edit self) {
   @is_rolling_back = @origin.height < @target.height
 }
 
-// A signal or a closed output pipe stops the program. Claims can't name std's function.
-fn is_stopping() -> Bool { tasks.is_canceled() }
+// The claims are about a transition's own checks, and not those that the questions make.
+fn is_stopping() -> Bool { stop.has_come() }
 
 // The steps that have been sent to the board, in order.
 pub spec fn driven() -> [Step] { Board.drive.calls.map(call => call.args.step) }
@@ -100,9 +99,8 @@ pub fn Transition.advance(edit self, edit sequencer: Sequencer) -> Step? {
     if not sequencer.attempt(step) { return step }
   }
 
-  // A second Ctrl-C would kill the program on the way down.
   @head_down()
-  sockets.ignore_signals([:int], () => retry_until_at(edit sequencer, @goal()))
+  retry_until_at(edit sequencer, @goal())
   none
 }
 
