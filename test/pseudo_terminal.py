@@ -5,6 +5,7 @@ import pty
 import re
 import select
 import time
+from signal import SIGHUP, SIGINT, SIGQUIT, SIGTERM, SIGXCPU
 
 ESC, CTRL_C, CTRL_D, CTRL_Q, CTRL_S, CTRL_Z = "\x1b", "\x03", "\x04", "\x11", "\x13", "\x1a"
 DRAWN = 'TERM=xterm exec "$PROGRAM" {}'
@@ -17,6 +18,16 @@ POWER_DOWN = [
     "analog rail off",
     "logic rail off [off]",
 ]
+STOP_SIGNALS = [SIGINT, SIGTERM, SIGHUP, SIGQUIT, SIGXCPU]
+STEPS = "logic-on analog-on reset-release backlight-on".split()
+STEPS += "backlight-off reset-assert analog-off logic-off".split()
+
+
+# Returns the option for a datasheet with these delays, and none before the other steps.
+def panel_with(delays):
+    with open("sheet", "w") as sheet:
+        sheet.write("name Any\n" + "".join(f"{step} {delays.get(step, 0)}\n" for step in STEPS))
+    return "--panel sheet"
 
 
 # Picks out the timeline's rows, and drops their times.
@@ -25,11 +36,12 @@ def events_in(output):
 
 
 class Session:
-    def __init__(self, command, options=""):
+    def __init__(self, command, options="", keys=""):
         self.shown, self.unread, self.exit_code = "", "", None
         self.pid, self.terminal = pty.fork()
         if self.pid == 0:
             os.execvp("sh", ["sh", "-c", command.format(options)])
+        self.press(keys)
 
     def __enter__(self):
         self.wait_for("and leave")

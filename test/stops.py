@@ -1,22 +1,11 @@
 #!/usr/bin/env python3
-# Stops the built program while it's held up, which can't be done on a simulated machine.
+# Checks that only its time limit cuts a stop short. A simulated terminal can't be paused.
 import re
 import time
-from signal import SIGHUP, SIGINT, SIGQUIT, SIGTERM, SIGXCPU
+from signal import SIGINT, SIGTERM
 
 from pseudo_terminal import CTRL_C, CTRL_Q, CTRL_S, DRAWN, DUMB, POWER_DOWN, POWER_UP
-from pseudo_terminal import Session, events_in
-
-STOP_SIGNALS = [SIGINT, SIGTERM, SIGHUP, SIGQUIT, SIGXCPU]
-STEPS = "logic-on analog-on reset-release backlight-on".split()
-STEPS += "backlight-off reset-assert analog-off logic-off".split()
-
-
-# Returns the option for a datasheet with these delays, and none before the other steps.
-def panel_with(delays):
-    with open("sheet", "w") as sheet:
-        sheet.write("name Any\n" + "".join(f"{step} {delays.get(step, 0)}\n" for step in STEPS))
-    return "--panel sheet"
+from pseudo_terminal import STOP_SIGNALS, Session, events_in, panel_with
 
 
 def check_ctrl_c_after_a_paused_stop():
