@@ -1129,6 +1129,20 @@ test "a stop waits out any number of faults, by the built-in delays too" with sc
   })
 }
 
+test "a closed pipe calls off a step up that has no delay" with scenarios {
+  with_machine(() => {
+    sim.set_max_delay(0ms)
+    write_file("quick", acme_file([(4, "analog-on 0")]))
+    app = start_command("--panel quick")
+    app.type_text("on\n")
+    _ = tasks.sleep(100ms)
+    app.close_output()
+
+    // The logic rail's row finds the pipe closed, and only that rail has to come down.
+    expect_pipe_exit_after(app, 100ms + 25ms)
+  })
+}
+
 test "a closed pipe waits out long delays too" with scenarios {
   with_machine(() => {
     sim.set_max_delay(0ms)

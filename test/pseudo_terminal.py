@@ -30,6 +30,11 @@ def panel_with(delays):
     return "--panel sheet"
 
 
+# A command whose answers come from a pipe that never ends.
+def with_answers(answers):
+    return f"mkfifo pipe; exec 0<> pipe; rm pipe; printf '{answers}' >&0; {DRAWN}"
+
+
 # Picks out the timeline's rows, and drops their times.
 def events_in(output):
     return re.findall(r"\+\d+\.\d{3}  ([^\r\n]*)", output)

@@ -5,7 +5,7 @@ import os
 import signal
 
 from pseudo_terminal import CTRL_C, CTRL_D, DRAWN, DUMB, ESC, POWER_DOWN, POWER_UP
-from pseudo_terminal import Session, events_in
+from pseudo_terminal import Session, events_in, with_answers
 
 BY_LINES = [DUMB, 'TERM=xterm "$PROGRAM" {} 2>&1 | cat']
 
@@ -58,8 +58,7 @@ def check_end_of_answers(command):
 
 
 def check_ctrl_c_with_piped_answers():
-    os.mkfifo("answers")
-    with Session("exec 0<> answers; rm answers; echo on >&0; " + DRAWN) as session:
+    with Session(with_answers(r"on\n")) as session:
         session.wait_for("Panel: on")
         session.wait_for("and leave")
         session.press(CTRL_C)
