@@ -41,6 +41,7 @@ const power_down: List<Text> = [
 
 test "a target is planned, driven and reported" with scenarios {
   with_machine(() => {
+    sim.set_max_delay(0ms)
     expect output_of("", "standby\n").contains("""
       Plan, from off to standby:
         wait 500 ms, logic rail on
@@ -575,6 +576,7 @@ test "on a terminal, only the pipe that gives the answers can say yes" with scen
 
 test "a signal during a power-up rolls it back, with every delay kept" with scenarios {
   with_machine(() => {
+    sim.set_max_delay(0ms)
     app = start_command("--fail analog-off")
     app.type_text("on\nforce\nyes\n")
     _ = tasks.sleep(515ms)
@@ -896,6 +898,7 @@ test "a session names its datasheet first, and plans and waits by it" with scena
 
 test "retries and rollbacks wait by the datasheet too" with scenarios {
   with_machine(() => {
+    sim.set_max_delay(0ms)
     write_file("acme", acme_file([]))
     output =
       output_of("--panel acme --fail reset-release --fail reset-release", "on\nretry\nback\n")
@@ -941,6 +944,7 @@ test "without a datasheet, a session starts at its menu" with scenarios {
 
 test "a save holds the datasheet, and replays by it without its file" with scenarios {
   with_machine(() => {
+    sim.set_max_delay(0ms)
     write_file("acme", acme_file([]))
     live = output_of("--panel acme", "standby\nsave\nb.json\nquit\n")
     write_file("acme", "")
@@ -1027,6 +1031,7 @@ test "time at the questions makes a step late, in the session and in its replay"
 
 test "a retry's own delay can make it late, but a forced power-off isn't" with scenarios {
   with_machine(() => {
+    sim.set_max_delay(0ms)
     write_file("acme", acme_file([(10, "logic-off 250 400")]))
     run = run_command("--panel acme --fail logic-off", input: "standby\noff\nretry\n")
     expect run.exit_code == 1
@@ -1199,6 +1204,7 @@ test "a clear drops every row, and the main menu comes back" with scenarios {
 
 test "a save has just the rows since the clear, timed from the last dropped one" with scenarios {
   with_machine(() => {
+    sim.set_max_delay(0ms)
     live = output_of("", "standby\noff\nclear\non\noff\nsave\na.json\nquit\n")
     expect counts_in(live) == ["Cleared 6 events.", "Saved 8 events."]
     expect rows_in(live)[6] == "     500.000     +500.000  logic rail on"

@@ -10,6 +10,7 @@ import terminal { NoTerminal }
 import ./keyboard { TypeAhead }
 import ./menu { Choice }
 import ./output
+import ./stop
 
 // Input that can't be read is no answer, but the session has to know that it happened.
 pub port InputHistory {
@@ -119,6 +120,7 @@ fn read_answer() -> Text? {
     return none
   }
 
+  if stop.has_come() { return none }
   (try line).trim().utf8_lossy()
 }
 

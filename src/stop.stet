@@ -55,7 +55,15 @@ fn catch_signals(time_limit: Duration) -> Watch? {
   Watch { queue: try Signals.open_queue(queued), level, time_limit }
 }
 
-pub fn has_come() -> Bool { tasks.is_canceled() or Stops.is_interrupted() }
+// The session is only canceled at some wait after the signal. So this asks for the signals too, to
+// find one that came while the program was paused or suspended.
+pub fn has_come() -> Bool {
+  if tasks.is_canceled() { return true }
+
+  watch = Stops.watch() else return false
+  read_queue(watch, 0s)
+  Stops.is_interrupted() or Signals.received(watch.level, 0) is :ok(_)
+}
 
 fn read_queue(watch: Watch, wait: Duration) {
   if Signals.received(watch.queue, wait.ms()) is :ok(_) { Stops.interrupt() }

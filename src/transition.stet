@@ -90,7 +90,7 @@ pub fn Transition.advance(edit self, edit sequencer: Sequencer) -> Step? {
     invariant @is_rolling_back == old @is_rolling_back
     invariant driven() + route(sequencer.lines(), @goal()) == route(old sequencer.lines(), @goal())
 
-    // A stop that comes during the delay calls the step off.
+    // A stop that comes during the delay calls the step off, so nothing may wait after this check.
     next = sequencer.lines().next_step(@goal())
     if next is some(step) { sequencer.sleep_until_due(step) }
     if is_stopping() { break }
