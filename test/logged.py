@@ -1,6 +1,26 @@
 #!/usr/bin/env python3
 # Types at the built program while its output goes through a logger.
-from pseudo_terminal import Session
+from pseudo_terminal import CTRL_Q, CTRL_S, Session, events_in, panel_with
+
+WARNING = """WARNING: a forced power-off drops every line at once.
+It skips the ordered teardown and its delays, and may damage the panel.
+Force the power off? [y/N]
+"""
+FAILURE = ["logic rail on", "FAILED: analog rail on"]
+
+# None of these shows what it logs, so each is as slow as a logger can be. setsid takes /dev/tty away.
+UNSEEN_LOGS = [
+    'TERM=xterm "$PROGRAM" {} 2>&1 | cat > log',
+    'TERM=xterm "$PROGRAM" {} > log 2>&1',
+    'TERM=dumb "$PROGRAM" {} | cat > log',
+    'TERM=dumb "$PROGRAM" {} > log',
+    'TERM=dumb setsid -w "$PROGRAM" {} | cat > log',
+]
+
+
+def read_log():
+    with open("log") as log:
+        return log.read()
 
 
 def slow_logger(seconds):
@@ -25,4 +45,37 @@ def check_yes_ahead_of_a_slow_logger():
         session.wait_for("Power was FORCED off.")
 
 
+# The screen is paused, so the early keys are sure to come before the warning.
+def check_only_a_later_yes_counts(command, early):
+    options = "--fail analog-on " + panel_with({})
+    with Session(command, options, keys=CTRL_S + "on\rforce\r", first_text="") as session:
+        session.watch(0.3)
+        session.press(early)
+        session.watch(0.1)
+        assert "WARNING" not in session.shown
+        session.press(CTRL_Q)
+        session.wait_for(WARNING.replace("\n", "\r\n"))
+        session.press("\rforce\r")
+        session.wait_for(WARNING.replace("\n", "\r\n"))
+        assert "FORCED" not in read_log()
+        session.press("y\rquit\r")
+        assert session.wait_for_exit() == 0
+    forced = ["FORCED power-off, ordered teardown skipped [off]"]
+    assert events_in(read_log()) == FAILURE + forced and read_log().count(WARNING) == 2
+
+
+def check_no_yes_counts_with_no_way_to_the_screen():
+    command = 'TERM=xterm setsid -w "$PROGRAM" --fail analog-on 2>&1 | cat'
+    with Session(command, keys="on\rforce\r") as session:
+        session.wait_for("can't show the warning")
+        session.expect_no_step("y\r", "Type one of: retry, back, force")
+        session.press("back\rquit\r")
+        assert session.wait_for_exit() == 0
+        assert events_in(session.shown) == FAILURE + ["logic rail off [off]"]
+
+
+for command in UNSEEN_LOGS:
+    for early in ["y\r", "y"]:
+        check_only_a_later_yes_counts(command, early)
+check_no_yes_counts_with_no_way_to_the_screen()
 check_yes_ahead_of_a_slow_logger()

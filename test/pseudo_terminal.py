@@ -41,7 +41,8 @@ def events_in(output):
 
 
 class Session:
-    def __init__(self, command, options="", keys=""):
+    def __init__(self, command, options="", keys="", first_text="and leave"):
+        self.first_text = first_text
         self.shown, self.unread, self.exit_code = "", "", None
         self.pid, self.terminal = pty.fork()
         if self.pid == 0:
@@ -49,7 +50,8 @@ class Session:
         self.press(keys)
 
     def __enter__(self):
-        self.wait_for("and leave")
+        if self.first_text:
+            self.wait_for(self.first_text)
         return self
 
     def __exit__(self, *_):
