@@ -75,7 +75,7 @@ fn run_session(faults: List<Step>, delays: Delays) -> u8 {
   }
 
   // A plain print would keep a signal from being acted on while nobody takes the output.
-  claim never uses Console.print except [output.print, terminal.prompt, ScreenIo]
+  claim never uses Console.print except [output.print, io.write_stdout, terminal.prompt, ScreenIo]
 
   var sequencer = Sequencer(delays), input = InputLog()
   is_ok = with InputHistory = edit input, Board = SimulatedBoard(faults), Operator = Person {} {

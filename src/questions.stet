@@ -5,7 +5,6 @@
 import io
 import screen_io { Interrupted }
 import system
-import tasks
 import terminal { NoTerminal }
 import ./keyboard { TypeAhead }
 import ./menu { Choice }
@@ -88,7 +87,14 @@ expect not ["", "n", "ye", "yes?", "yes no", "force", "1"].any(answer => is_yes(
 // Asks for a line of text. A blank one is no answer.
 pub fn ask(question: Str, type_ahead: TypeAhead = :kept) -> Text? {
   typed = ask_anywhere(question, type_ahead) catch e {
-    if e is system.FsError(reason) { InputHistory.report("{reason}") }
+    match e {
+      system.FsError(reason) => InputHistory.report("{reason}")
+      NoTerminal(_) | io.Error(_) => if not stop.has_come() {
+        Log.line("can't show the warning on the terminal, so it can't be answered")
+      }
+      Interrupted(_) => {}
+    }
+
     none
   }
 
@@ -101,16 +107,24 @@ fn ask_anywhere(question: Str, type_ahead: TypeAhead) -> Text? {
   var lead_in = question.lines()
   last_line = lead_in.pop() else ""
   keyboard.ask(lead_in, last_line, type_ahead) catch NoTerminal(_) {
-    for line in lead_in { output.print(line) }
-
     // A pipe gives all of its answers ahead.
-    if type_ahead is :dropped and Terminal.is_terminal(:input) {
-      _ = tasks.sleep(50ms)  // The lead-in may have to get through a program such as tee.
+    must_be_seen = type_ahead is :dropped and Terminal.is_terminal(:input)
+    if must_be_seen {
+      show_on_terminal(lead_in.join("\n"))
       keyboard.drop_typed_keys()
+      show_on_terminal(last_line)
     }
 
-    output.print(last_line)
+    is_printed = must_be_seen and Terminal.is_terminal(:output)
+    if not is_printed { output.print(question) }
     read_answer()
+  }
+}
+
+// Goes around any logger, since there's no telling how far behind that is.
+fn show_on_terminal(text: Str) {
+  terminal.take_over_output(() => io.write_stdout("{text}\n")) catch NoTerminal(missing) {
+    if not Terminal.is_terminal(:error) or Stderr.write("{text}\n") is not :done { fail missing }
   }
 }
 
