@@ -1,6 +1,6 @@
 #!/usr/bin/env python3
 # Types at the built program while its output goes through a logger.
-from pseudo_terminal import CTRL_Q, CTRL_S, Session, events_in, panel_with
+from pseudo_terminal import CTRL_Q, CTRL_S, ESC, POWER_DOWN, POWER_UP, Session, events_in, panel_with
 
 WARNING = """WARNING: a forced power-off drops every line at once.
 It skips the ordered teardown and its delays, and may damage the panel.
@@ -48,7 +48,7 @@ def check_yes_ahead_of_a_slow_logger():
 # The screen is paused, so the early keys are sure to come before the warning.
 def check_only_a_later_yes_counts(command, early):
     options = "--fail analog-on " + panel_with({})
-    with Session(command, options, keys=CTRL_S + "on\rforce\r", first_text="") as session:
+    with Session(command, options, keys=CTRL_S + "on\rforce\r", first_text=None) as session:
         session.watch(0.3)
         session.press(early)
         session.watch(0.1)
@@ -74,6 +74,29 @@ def check_no_yes_counts_with_no_way_to_the_screen():
         assert events_in(session.shown) == FAILURE + ["logic rail off [off]"]
 
 
+# Apart from the echo of the answers, the screen has just the log's lines, each from the left edge.
+def expect_whole_lines(session, answers):
+    assert session.wait_for_exit() == 0
+    lines = [line for line in session.shown.split("\r\n") if line not in answers]
+    assert lines == read_log().split("\n"), session.shown
+    assert ESC not in read_log()
+
+
+def check_tee():
+    answers = ["on", "retry", "off", "clear", "quit"]
+    command = 'stty cols 80 rows 24; TERM=xterm "$PROGRAM" --fail backlight-on | tee log'
+    with Session(command, first_text=None) as session:
+        for answer in answers:
+            session.wait_for("cut all power now" if answer == "retry" else "and leave")
+            session.watch(0.05)
+            session.press(answer + "\r")
+        expect_whole_lines(session, answers)
+    failure = ["FAILED: backlight on"]
+    assert events_in(read_log()) == POWER_UP[:3] + failure + POWER_UP[3:] + POWER_DOWN
+    assert "\nReached on.\n" in read_log() and "\nCleared 9 events.\n" in read_log()
+
+
+check_tee()
 for command in UNSEEN_LOGS:
     for early in ["y\r", "y"]:
         check_only_a_later_yes_counts(command, early)
