@@ -511,6 +511,28 @@ test "at any question, input that can't be read is an error, and its plain end i
   expect events_in(Stdout.out.utf8_lossy()) == power_up[..3] + failure + power_down[1..]
 }
 
+// A logger may print at any moment, and a raw terminal wouldn't start its lines at the left edge.
+test "at any question, the terminal isn't left raw while the output is piped"
+    with Terminal = FakeTerminal { has_piped_output: true },
+      Signals = FakeSignals.new(),
+      Env = FakeEnv.new(),
+      Stdin = FakeStdin.new([]),
+      Stdout = FakeStdout.new(),
+      Stderr = FakeStderr.new(),
+      Fs, Disk, FileInfo, FileControl = FakeDisk.new() {
+  sim.set_max_delay(0ms)
+  for line in each(Question.all).lead_up.lines() {
+    Stdin.read.answer_next(:ok(concat([line, "\n"])))
+  }
+
+  _ = tasks.cancel_when(
+    () => run_session([:backlight_on], built_in),
+    () => {
+      while tasks.sleep(1ms) is :woke { expect Terminal.mode == :normal }
+    },
+  )
+}
+
 // A named pipe can get another writer after its end, and a file can grow.
 test "once the answers have ended at any question, nothing that follows is an answer"
     with Terminal = FakeTerminal { attached: false },

@@ -1,6 +1,9 @@
 #!/usr/bin/env python3
 # Types at the built program while its output goes through a logger.
-from pseudo_terminal import CTRL_Q, CTRL_S, ESC, POWER_DOWN, POWER_UP, Session, events_in, panel_with
+import os
+
+from pseudo_terminal import CTRL_Q, CTRL_S, ESC, POWER_DOWN, POWER_UP
+from pseudo_terminal import Session, events_in, panel_with
 
 WARNING = """WARNING: a forced power-off drops every line at once.
 It skips the ordered teardown and its delays, and may damage the panel.
@@ -11,6 +14,7 @@ FAILURE = ["logic rail on", "FAILED: analog rail on"]
 # None of these shows what it logs, so each is as slow as a logger can be. setsid takes /dev/tty away.
 UNSEEN_LOGS = [
     'TERM=xterm "$PROGRAM" {} 2>&1 | cat > log',
+    'TERM=xterm "$PROGRAM" {} | cat > log',
     'TERM=xterm "$PROGRAM" {} > log 2>&1',
     'TERM=dumb "$PROGRAM" {} | cat > log',
     'TERM=dumb "$PROGRAM" {} > log',
@@ -96,6 +100,27 @@ def check_tee():
     assert "\nReached on.\n" in read_log() and "\nCleared 9 events.\n" in read_log()
 
 
+# Every answer is typed ahead, so the logger is as far behind as it can be.
+def check_lagging_logger(seconds):
+    answers = ["on", "nonsense", "back", "save", "run.json", "replay", "quit"]
+    command = 'TERM=xterm "$PROGRAM" --fail analog-on | tee log | ' + slow_logger(seconds)
+    keys = "".join(answer + "\r" for answer in answers)
+    with Session(command, keys=keys, first_text=None) as session:
+        expect_whole_lines(session, answers)
+    os.remove("run.json")
+
+
+# A file shows nothing, so the questions have to be drawn.
+def check_output_to_a_file():
+    with Session('TERM=xterm "$PROGRAM" > log') as session:
+        session.press(ESC + "[B\rquit\r")
+        assert session.wait_for_exit() == 0
+    assert events_in(read_log()) == POWER_UP[:3] + POWER_DOWN[1:] and "What next?" not in read_log()
+
+
+check_output_to_a_file()
+for seconds in [0, 0.002, 0.02]:
+    check_lagging_logger(seconds)
 check_tee()
 for command in UNSEEN_LOGS:
     for early in ["y\r", "y"]:
