@@ -1,5 +1,6 @@
 // Asks questions on a terminal, a key at a time. Fails with NoTerminal if it can't draw on one.
 
+import io
 import screen_io { Interrupted, ScreenIo }
 import tasks
 import terminal
@@ -75,19 +76,28 @@ fn print_lines(lines: [Str]) {
   })
 }
 
-// Reads until no more keys come. Standard input has to be a terminal, which is made raw meanwhile,
-// since it would hold back an unfinished line.
+// Reads until no more keys come. Standard input has to be a terminal.
 pub fn drop_typed_keys() {
-  previous = set_input_mode(:raw)
   loop {
-    // Under a time limit, a read that started late would give up without looking for keys.
-    read = tasks.cancel_when(() => Stdin.read(4096), () => { _ = tasks.sleep(10ms) })
-    if read is :ok(_) { continue }
+    if has_keys(read_within(10ms)) { continue }
 
+    // Only a raw terminal hands over an unfinished line. It would also garble what a logger prints
+    // meanwhile, so this read doesn't wait.
+    previous = set_input_mode(:raw)
+    unfinished = read_within(0s)
     _ = set_input_mode(previous)
-    if read is :failed(reason) { fail reason }
-    return
+    if not has_keys(unfinished) { return }
   }
+}
+
+// Under a time limit, a read that started late would give up without looking for keys.
+fn read_within(patience: Duration) -> Stdin.read {
+  tasks.cancel_when(() => Stdin.read(4096), () => { _ = tasks.sleep(patience) })
+}
+
+fn has_keys(read: Stdin.read) -> Bool {
+  if read is :failed(reason) { fail reason }
+  read is :ok(_)
 }
 
 fn set_input_mode(mode: unix.InputMode) -> unix.InputMode {
@@ -180,7 +190,18 @@ fn prompt(ask: fn(terminal.PromptIo)) {
   // Once a pipe or a file has ended, terminal.prompt would read the keyboard in its place.
   if not Terminal.is_terminal(:input) { fail terminal.NoTerminal {} }
 
+  // A logger's lines could come at any moment, and would garble what's drawn.
+  if may_have_logger() { fail terminal.NoTerminal {} }
+
   // Once the program is stopped, a Ctrl-C inside terminal.prompt would kill it.
   if not stop.has_come() { stop.around_prompt(() => terminal.prompt(ask)) }
   if stop.has_come() { fail Interrupted {} }
+}
+
+// Whether standard output goes to another program. If that can't be told, it might.
+fn may_have_logger() -> Bool {
+  if Terminal.is_terminal(:output) { return false }
+
+  details = io.stat("/dev/stdout") catch _ { return true }
+  details?.kind is not some(:file | :char_device)
 }

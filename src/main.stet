@@ -51,7 +51,7 @@ claim never uses Timeline.clear except [Sequencer.clear]
 claim never uses Sequencer.clear except [session.clear]
 
 // No file is ever replaced or removed.
-claim never uses files except [io.read, io.save_new]
+claim never uses files except [io.read, io.stat, io.save_new]
 
 // Lost output outranks a late step, but the runtime only gives its 101 in place of a 0.
 fn exit_code_for(timeline: Timeline, has_cleared_late_step: Bool = false) -> u8 {

@@ -521,14 +521,18 @@ test "at any question, the terminal isn't left raw while the output is piped"
       Stderr = FakeStderr.new(),
       Fs, Disk, FileInfo, FileControl = FakeDisk.new() {
   sim.set_max_delay(0ms)
-  for line in each(Question.all).lead_up.lines() {
-    Stdin.read.answer_next(:ok(concat([line, "\n"])))
-  }
+  answers = each(Question.all).lead_up + "\u{4}"
+  for index, line in answers.lines() { Stdin.after(1s * (index + 1), concat([line, "\n"])) }
 
   _ = tasks.cancel_when(
     () => run_session([:backlight_on], built_in),
     () => {
-      while tasks.sleep(1ms) is :woke { expect Terminal.mode == :normal }
+      var was_raw = false
+      while tasks.sleep(1ms) is :woke {
+        is_raw = Terminal.mode != :normal
+        expect not (was_raw and is_raw)
+        was_raw = is_raw
+      }
     },
   )
 }
