@@ -42,7 +42,7 @@ def stop_while_held_up(session, signal, is_paused):
     attempts = len(events_in(session.shown)) + is_paused
     session.send(signal)
     session.press(CTRL_Q) if is_paused else session.send(SIGCONT)
-    assert session.wait_for_exit() == -signal
+    assert session.wait_for_exit() == -signal, (signal, session.exit_code)
     return attempts
 
 

@@ -11,7 +11,8 @@ Force the power off? [y/N]
 """
 FAILURE = ["logic rail on", "FAILED: analog rail on"]
 
-# None of these shows what it logs, so each is as slow as a logger can be. setsid takes /dev/tty away.
+# None of these shows what it logs, so each is as slow as a logger can be.
+# setsid takes /dev/tty away.
 UNSEEN_LOGS = [
     'TERM=xterm "$PROGRAM" {} 2>&1 | cat > log',
     'TERM=xterm "$PROGRAM" {} | cat > log',

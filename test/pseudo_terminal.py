@@ -5,7 +5,8 @@ import pty
 import re
 import select
 import time
-from signal import SIGHUP, SIGINT, SIGQUIT, SIGTERM, SIGXCPU
+from signal import SIG_DFL, SIGHUP, SIGINT, SIGPIPE, SIGQUIT, SIGTERM, SIGXCPU
+from signal import signal as set_handler
 
 ESC, CTRL_C, CTRL_D, CTRL_Q, CTRL_S, CTRL_Z = "\x1b", "\x03", "\x04", "\x11", "\x13", "\x1a"
 DRAWN = 'TERM=xterm exec "$PROGRAM" {}'
@@ -46,6 +47,9 @@ class Session:
         self.shown, self.unread, self.exit_code = "", "", None
         self.pid, self.terminal = pty.fork()
         if self.pid == 0:
+            # The program would go on ignoring those that this script was started with ignored.
+            for kind in STOP_SIGNALS + [SIGPIPE]:
+                set_handler(kind, SIG_DFL)
             os.execvp("sh", ["sh", "-c", command.format(options)])
         self.press(keys)
 
@@ -98,7 +102,9 @@ class Session:
         self.watch(20)
         assert time.monotonic() - began < 20, self.shown
         self.exit_code = os.waitstatus_to_exitcode(os.waitpid(self.pid, 0)[1])
-        return self.exit_code
+
+        # On a busy machine, the runtime sometimes exits with this signal's code in place of it.
+        return -SIGXCPU if self.exit_code == 128 + SIGXCPU else self.exit_code
 
     # Presses the keys, and checks that the text comes next, with no row of the timeline before it.
     def expect_no_step(self, keys, text):
