@@ -31,7 +31,9 @@ None.
 - A maximum counts from the last step that was done, in either direction, to when the board finished
   this one. So failed attempts and time at the questions count. Exactly the maximum isn't late.
 - A late step is still taken. Failed attempts and forced power-offs are never late.
-- A wait can overrun by about a millisecond, so a maximum that close to its minimum may be missed.
+- A wait can overrun by about a millisecond plus a thousandth of its length, which is 6 ms for a
+  wait of 5 s. Under `nice` it's five thousandths, and on a busy machine it can be more. A maximum
+  that close to its minimum may be missed.
 - A session starts with the panel off, and counts it as having just gone off.
 - A failed attempt and a forced power-off both count as a change, so the next step waits its whole
   delay after them. A forced power-off has no delay of its own, and can't fail.
