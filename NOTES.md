@@ -15,13 +15,15 @@ None.
    and marks, without the datasheet's file.
 7. A menu acts only on a choice that I spelled out in full or moved to with the arrow keys.
 8. On a terminal, power is only forced off by a yes that I typed after the warning appeared, and
-   didn't take back.
+   didn't take back, even when the session is logged.
 9. Unless the program is being stopped, I'm asked after every failed step, before any other step is
    taken.
 10. A datasheet is used whole or refused, and never filled in from the built-in delays.
 11. A row is marked LATE exactly when its step was done past its maximum.
 12. `clear` never changes one of the panel's lines.
 13. The timeline has every row since the latest `clear`, and none from before it.
+14. Once the program is stopped, no line is raised, and no Ctrl-C cuts the power-down short.
+15. Answers from a pipe or a file give the same steps and exit code on a terminal as off one.
 
 ## Other rules
 - A datasheet's words are in lower case, and only spaces and tabs separate them. A byte-order mark,
@@ -42,8 +44,9 @@ None.
   with the words, and asks again.
 - Up and Down start from a menu's first choice, and wrap around. An arrow clears what was typed,
   and whatever is typed after an arrow counts in its place.
-- A terminal that can't be drawn on, as with `TERM=dumb` or `2>&1 | tee`, is read by lines. There
-  the arrows pick nothing, an Esc takes effect at Enter, and Ctrl-C is SIGINT.
+- A terminal is read by lines if it can't be drawn on, as with `TERM=dumb` or `> log 2>&1`, or if
+  the output goes to another program. There the arrows pick nothing, an Esc takes effect at Enter,
+  and Ctrl-C is SIGINT.
 - Only `y` or `yes`, in either case, answers the warning. Anything else leaves the power alone,
   and goes back to the three choices.
 - On a terminal, all that was typed before the warning is dropped, even answers that were meant for
@@ -60,11 +63,14 @@ None.
   lost.
 - Turning back from the power-down that `quit` began keeps the session open.
 - SIGINT, SIGTERM, SIGHUP, SIGQUIT, SIGXCPU or a closed output pipe powers the panel down in order,
-  with no questions, and then ends the program. No line is raised after the stop, and a second
-  Ctrl-C doesn't cut it short. A closed pipe is only noticed at a print.
+  with no questions, and then ends the program. That includes a signal that came while the program
+  was paused or suspended. A closed pipe is only noticed at a print.
+- If several stops come, the program ends by the first of them in this order: SIGTERM, SIGINT,
+  SIGQUIT, SIGHUP, and then the others. A signal that was ignored at startup is no stop.
 - A stop waits out every delay and every `--fail` that's left. The program is killed, which leaves
   the panel as it stands, only if it runs 5 s longer than the longest power-down that the session
-  could need: the one from on, with all of its `--fail`s, and 10 ms to spare for each attempt.
+  could need: the one from on, with all of its `--fail`s, and 10 ms to spare for each attempt. If
+  SIGINT comes while an error message is waiting to be shown, that time may start some seconds late.
 - `clear` works in any of the three states. The next delay and the new times both count from the
   last row that was dropped, even if that was a failed attempt or a forced power-off.
 - `save` writes JSON to a new file in the working folder, and never replaces a file. It holds the

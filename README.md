@@ -19,9 +19,11 @@ These are the built-in delays. `--panel FILE` replaces them with your own panel'
     tmp/main
 
 On a terminal, type a choice's whole word in either case, or move to it with the arrow keys, and
-press Enter. From a pipe, give one word on each line. The menu has `on`, `standby`, `off`, `replay`,
-`save`, `clear` and `quit`, and after a failure it has `retry`, `back` and `force`. Leaving powers
-the panel down in order.
+press Enter. The menu has `on`, `standby`, `off`, `replay`, `save`, `clear` and `quit`, and after a
+failure it has `retry`, `back` and `force`. Leaving powers the panel down in order.
+
+From a pipe or a file, give one word on each line. No answer then comes from the keyboard, though
+Ctrl-C still stops the program, and the end of the answers is no answer at every later question.
 
 `clear` drops the timeline so far and leaves the panel as it is, whether that's off, standby or on.
 `replay` and `save` then cover only the rows that follow, whose times count from the last row that
@@ -43,6 +45,26 @@ The replay looks like this. Times come from the real clock, so they vary a littl
          511.172      +10.204  analog rail on
          531.446      +20.274  FAILED: reset released
          531.502       +0.056  FORCED power-off, ordered teardown skipped [off]
+
+## Logging a session
+
+    tmp/main | tee -i log
+
+When the output goes to another program, the questions are plain lines that go through it too, so
+that program has to show them. Ctrl-C is then a stop, and `-i` keeps `tee` alive to log the
+power-down. With `> log`, the menus are drawn as usual, and aren't in the log.
+
+A logger may be any way behind, so the warning is written straight to the terminal, and only a yes
+that's typed after that counts. It then goes through the logger as well, so you see it twice. If you
+answer ahead of the logger, the first copy appears among the lines that are still on their way.
+
+There are three limits:
+- The warning counts as seen once the terminal has taken it. The program can't know of a delay
+  beyond that, as over a slow SSH link.
+- If it can't reach the terminal, as with `setsid` and `2>&1` together, it says so, and power can't
+  be forced off from the keyboard.
+- Dropping the keys that were typed before the warning changes the terminal's mode for an instant.
+  If a logger prints just then, the line after that one won't start at the left edge.
 
 ## Your own datasheet
 
@@ -140,6 +162,10 @@ which Stet's library says can't happen.
   Generated keys check that a terminal's menus act only on a whole word or an arrow's choice.
 - That Esc, Ctrl-C and Ctrl-D take back what was typed, and that a terminal drops what was typed
   before the warning. These are tried with generated keys, and on a real pseudo-terminal.
+- That the warning is on the screen before a yes counts, however the session is logged, and that a
+  logger's lines stay whole. These are tried on a real pseudo-terminal.
+- That generated answers from a pipe give the same steps and exit code on a terminal as off one,
+  whatever is typed, and that nothing after their end is an answer.
 - That input that can't be read makes the exit code 1.
 - That a refusal names a datasheet's first bad line, and that a bad saved datasheet is refused.
 - The printed rows and messages, and the pace of a replay.
@@ -148,7 +174,8 @@ which Stet's library says can't happen.
 - Powering down at a signal, at a closed output pipe or at the end of the input. Nothing can be read
   from a closed pipe, so there the tests know the steps only by how long they take.
 - Noticing that the program has been stopped, raising no line after that, and finishing the
-  power-down despite a second Ctrl-C, however long the delays and however many faults are left.
+  power-down despite any number of Ctrl-Cs, however long the delays and however many faults are
+  left. Stops are also tried on a real pseudo-terminal while the program is paused or suspended.
 - Generated datasheets, faults, answers, slow steps and stops are also run against a separate model
   of the panel, which fails the test at any step that's early or out of order, or wrongly marked.
 

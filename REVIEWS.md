@@ -1,5 +1,7 @@
 # Reviews
 
+Bugs 1, 2, 5, 6 and 7 have been fixed since. Bugs 3 and 4, and the gaps, are still open.
+
 ## 2027-01-07, at 3b910b2
 
 All of this was run on the built program. "A terminal" is a pseudo-terminal with `TERM=xterm`.
