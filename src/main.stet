@@ -4,7 +4,6 @@ must only panic explicitly
 import cli
 import io
 import screen_io { ScreenIo }
-import sockets
 import terminal
 import ./board { Board, SimulatedBoard }
 import ./datasheet { Delays, built_in }
