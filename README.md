@@ -181,3 +181,15 @@ which Stet's library says can't happen.
 
 Nothing covers a program that's killed, that runs out of memory, or whose stop takes 5 s longer than
 its delays need, as when nobody reads its output. It leaves the panel as it stood.
+
+## Known limits
+
+- Ctrl-S and Ctrl-Z hold a transition where it is, even between two states, until you resume it.
+- A signal that isn't listed as a stop, such as SIGUSR1, can end the program with no power-down.
+- A check by a revised datasheet covers only the rows since the last `clear`, and doesn't say so.
+- A save whose `datasheet` key is misspelled goes by the built-in delays.
+- If `--panel` or `--replay` is repeated, only the last one counts.
+- `--panel` and `--replay` refuse a link in the working folder that leads out of it. Name the file
+  itself instead.
+- When the question for a file's name is drawn on a terminal, an Enter alone that was typed ahead is
+  lost, and so are the answers behind it.
