@@ -92,6 +92,16 @@ test "between any two states, the printed plan is what's then driven" with scena
   })
 }
 
+test "a target that the panel is already at gets no plan" with scenarios {
+  with_machine(() => {
+    output = output_of("", "off\non\non\n")
+    expect output.count("The panel is already there.\n") == 2
+    expect output.lines().filter(line => line.starts_with("Plan"))
+      == ["Plan, from off to on:", "Plan, from on to off:"]
+    expect events_in(output) == power_up + power_down
+  })
+}
+
 test "leaving powers the panel down in order" with scenarios {
   with_machine(() => {
     for input in ["on\nquit\non\n", "on\n", " ON \r\non\nstandby\noff"] {
@@ -172,6 +182,16 @@ test "rolling back the last power-down keeps the session open" with scenarios {
 
 test "a step that doesn't exist is a usage error" with scenarios {
   with_machine(() => { expect run_command("--fail toaster").exit_code == 2 })
+}
+
+test "--help names every option and step, and shows no menu" with scenarios {
+  with_machine(() => {
+    help = output_of("--help", "on\n")
+    for option in ["--fail", "--panel", "--replay"] { expect help.contains(option) }
+    expect help.contains("logic-on, analog-on, reset-release, backlight-on, ")
+    expect help.contains("backlight-off, reset-assert, analog-off, logic-off")
+    expect not help.contains("What next?") and events_in(help).is_empty()
+  })
 }
 
 // Everything that the terminal has shown, as long as it fits in 200 rows.
@@ -655,6 +675,23 @@ test "a second Ctrl-C lets the power-down finish" with scenarios {
   })
 }
 
+test "after two signals, the power-down finishes and the stronger one ends the program"
+    with scenarios {
+  with_machine(() => {
+    write_file("slow", acme_file([(9, "analog-off 1000")]))
+    (weaker, stronger) = each((SignalKind.hup, SignalKind.quit), (:quit, :int), (:quit, :term))
+    (first, second) = each((weaker, stronger), (stronger, weaker))
+    app = start_command("--panel slow")
+    app.type_text("on\n")
+    _ = tasks.sleep(2s)
+    app.signal(first)
+    _ = tasks.sleep(300ms)
+    app.signal(second)
+    expect app.wait_for_exit(4s) == 128 + stronger.number
+    expect events_in(app.stdout()) == power_up + power_down
+  })
+}
+
 test "a signal at any question powers the panel down" with scenarios {
   with_machine(() => {
     has_terminal = each(false, true)
@@ -876,6 +913,14 @@ test "a save never replaces a file or leaves the folder, and can be tried again"
   })
 }
 
+test "a byte in the file's name that isn't UTF-8 becomes U+FFFD" with scenarios {
+  with_machine(() => {
+    run = run_command("", input: concat(["save\nr", [0xff], ".json\n"]))
+    expect run.exit_code == 0 and run.stdout.contains("Saved 0 events.\n")
+    expect read_file("r\u{fffd}.json") is not none
+  })
+}
+
 test "a bad file is refused before any of it is played" with scenarios {
   with_machine(() => {
     write_file("bad.json", `{"events":[{"at_micros":900000,"event":{"done":"backlight_on"}}]}`)
@@ -919,6 +964,16 @@ test "a session names its datasheet first, and plans and waits by it" with scena
     reversed = acme_file([(4, "analog-on 0.500 300.0 # T2")]).lines().reversed()
     write_file("reversed", reversed.join("\r\n") + "\r\n")
     expect output_of("--panel reversed", "on\nquit\n") == output
+  })
+}
+
+test "the menu's replay doesn't name the datasheet again" with scenarios {
+  with_machine(() => {
+    write_file("acme", acme_file([]))
+    output = output_of("--panel acme", "standby\nreplay\nquit\n")
+    expect output.starts_with("Datasheet: ACME 7\n") and output.count("Datasheet") == 1
+    expect events_in(output) == power_up[..3] + power_up[..3] + power_down[1..]
+    expect rows_in(output)[..3] == rows_in(output)[3..6]
   })
 }
 
@@ -1319,6 +1374,16 @@ test "with no row since the clear, a save is the same as a new session's" with s
     output = output_of("", "{each(State.all).name}\nclear\nreplay\nsave\ncleared.json\n")
     expect counts_in(output)[1..] == ["The timeline is empty.", "Saved 0 events."]
     expect read_file("cleared.json") == read_file("new.json")
+  })
+}
+
+test "a given datasheet doesn't check the rows that were cleared" with scenarios {
+  with_machine(() => {
+    write_file("acme", acme_file([]))
+    _ = output_of("", "on\nsave\nup.json\nclear\noff\nsave\nc.json\n")
+    expect run_command("--replay up.json --panel acme").exit_code == 1
+    replayed = output_of("--replay c.json --panel acme", "")
+    expect replayed.starts_with("Datasheet: ACME 7\n") and events_in(replayed) == power_down
   })
 }
 

@@ -3,10 +3,10 @@
 from signal import SIGCONT, SIGINT, SIGSTOP
 
 from pseudo_terminal import CTRL_C, CTRL_Q, CTRL_S, CTRL_Z, DRAWN, POWER_DOWN, POWER_UP
-from pseudo_terminal import STEPS, STOP_SIGNALS, Session, events_in, panel_with, with_answers
+from pseudo_terminal import README_DELAYS, STEPS, STOP_SIGNALS
+from pseudo_terminal import Session, events_in, panel_with, with_answers
 
 BASH = "TERM=xterm HISTFILE= exec bash --norc -i"
-README_DELAYS = dict(zip(STEPS, [200, "0.5 300", 40, 250, 0, 15, 60, "25 400"]))
 
 
 def check_ctrl_c_in_a_paused_power_up():

@@ -2,7 +2,7 @@
 # Types at the built program while its output goes through a logger.
 import os
 
-from pseudo_terminal import CTRL_Q, CTRL_S, ESC, POWER_DOWN, POWER_UP
+from pseudo_terminal import CTRL_C, CTRL_Q, CTRL_S, ESC, POWER_DOWN, POWER_UP
 from pseudo_terminal import Session, events_in, panel_with
 
 WARNING = """WARNING: a forced power-off drops every line at once.
@@ -101,6 +101,17 @@ def check_tee():
     assert "\nReached on.\n" in read_log() and "\nCleared 9 events.\n" in read_log()
 
 
+# The trap keeps the shell waiting for both programs, as an interactive one would.
+def check_ctrl_c_is_logged_by_tee():
+    with Session('trap : INT; TERM=xterm "$PROGRAM" | tee -i log') as session:
+        session.press("on\r")
+        session.wait_for("Panel: on")
+        session.wait_for("and leave")
+        session.press(CTRL_C)
+        session.wait_for_exit()
+    assert events_in(read_log()) == POWER_UP + POWER_DOWN
+
+
 # Every answer is typed ahead, so the logger is as far behind as it can be.
 def check_lagging_logger(seconds):
     answers = ["on", "nonsense", "back", "save", "run.json", "replay", "quit"]
@@ -123,6 +134,7 @@ check_output_to_a_file()
 for seconds in [0, 0.002, 0.02]:
     check_lagging_logger(seconds)
 check_tee()
+check_ctrl_c_is_logged_by_tee()
 for command in UNSEEN_LOGS:
     for early in ["y\r", "y"]:
         check_only_a_later_yes_counts(command, early)

@@ -22,6 +22,7 @@ POWER_DOWN = [
 STOP_SIGNALS = [SIGINT, SIGTERM, SIGHUP, SIGQUIT, SIGXCPU]
 STEPS = "logic-on analog-on reset-release backlight-on".split()
 STEPS += "backlight-off reset-assert analog-off logic-off".split()
+README_DELAYS = dict(zip(STEPS, [200, "0.5 300", 40, 250, 0, 15, 60, "25 400"]))
 
 
 # Returns the option for a datasheet with these delays, and none before the other steps.
