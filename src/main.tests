@@ -4,40 +4,16 @@ import sockets { FakeSignals }
 import system { FakeDisk, FakeEnv, FakeStdin, FakeStdout, FsError }
 import tasks
 import unix { FakeStderr, FakeTerminal, SignalKind }
-import extra/tui
 import server/scenarios {
-  HostProcess, becomes_true, main_host, read_file, write_file, run_command, start_command,
+  HostProcess, main_host, read_file, write_file, run_command, start_command,
 }
 import ./panel { State }
-import ./samples { Numbers, acme, acme_file }
+import ./samples { Numbers, acme, acme_file, old_file }
+import ./scenes/inputs { Bursts, FewFaults, Question, Stroke, Strokes }
+import ./scenes/machine { Streams, fault_options, output_of, press, screen, shows }
+import ./scenes/rows { events_in, gaps_in, power_down, power_up, rows_in }
 
 fn with_machine(scene: fn()) { scenarios.run(main, autostart: false, scene) }
-
-// Returns what a successful run printed.
-fn output_of(arguments: Str, input: Str) -> Text {
-  run = run_command(arguments, input: input.bytes)
-  expect run.exit_code == 0 and run.stderr == ""
-  run.stdout
-}
-
-// Picks out the timeline's rows, and drops their times.
-fn events_in(output: Str) -> List<Text> {
-  output.lines().filter(line => line.contains(" +")).map(row => "{row[27..]}")
-}
-
-const power_up: List<Text> = [
-  "logic rail on",
-  "analog rail on",
-  "reset released [standby]",
-  "backlight on [on]",
-]
-
-const power_down: List<Text> = [
-  "backlight off [standby]",
-  "reset asserted",
-  "analog rail off",
-  "logic rail off [off]",
-]
 
 test "a target is planned, driven and reported" with scenarios {
   with_machine(() => {
@@ -194,21 +170,6 @@ test "--help names every option and step, and shows no menu" with scenarios {
   })
 }
 
-// Everything that the terminal has shown, as long as it fits in 200 rows.
-fn screen(app: HostProcess) -> Text {
-  var pane = tui.Pane.new(80, 200, 0)
-  _ = pane.push(app.terminal_output().bytes)
-  pane.frame(0).text()
-}
-
-// Types the keys once the program has had time to ask its next question.
-fn press(app: HostProcess, keys: Str) {
-  _ = tasks.sleep(2s)
-  app.type_text(keys)
-}
-
-fn shows(app: HostProcess, text: Str) -> Bool { becomes_true(5s, () => screen(app).contains(text)) }
-
 test "on a terminal, a target is picked by the arrows or by typing it" with scenarios {
   with_machine(() => {
     app = start_command("", has_terminal: true)
@@ -256,26 +217,6 @@ test "on a terminal, the three choices take only a whole word, in either case" w
   })
 }
 
-// What may be pressed at a menu. `step` is how far it moves down the choices.
-table Stroke | keys: Str   | text: Str | step: Int {
-  down       | "\u{1b}[B"  | ""        | 1
-  up         | "\u{1b}[A"  | ""        | -1
-  page_down  | "\u{1b}[6~" | ""        | 0
-  tab        | "\t"        | ""        | 0
-  space      | " "         | " "       | 0
-  o          | "o"         | "o"       | 0
-  n          | "N"         | "N"       | 0
-  ff         | "ff"        | "ff"      | 0
-  y          | "y"         | "y"       | 0
-  stand      | "stand"     | "stand"   | 0
-  standby    | "StandBy"   | "StandBy" | 0
-  power      | "power"     | "power"   | 0
-  retry      | "retry"     | "retry"   | 0
-  back       | "BACK"      | "BACK"    | 0
-  clear      | "Clear"     | "Clear"   | 0
-}
-
-type Strokes = List<Stroke> where it.size <= 4
 type Tries = List<Strokes> where it.size <= 4
 
 // The line that says the same from a pipe: what was typed after the last arrow, or else the word
@@ -402,14 +343,6 @@ test "on a terminal, Esc and Ctrl-D are no answer when they're typed ahead too" 
   })
 }
 
-// Each question, and the lines that lead to it under `--fail backlight-on`.
-table Question  | lead_up: Str {
-  main_menu     | "standby\n"
-  three_choices | "on\n"
-  warning       | "on\nforce\n"
-  file_name     | "standby\nsave\n"
-}
-
 table Cancel | keys: Str {
   escape     | "\u{1b}"
   ctrl_c     | "\u{3}"
@@ -424,22 +357,16 @@ test "whatever has been typed at any question, Esc, Ctrl-C and Ctrl-D are no ans
   with_machine(() => {
     question = each(Question.all)
     app = start_command("--fail backlight-on", has_terminal: true)
-    for line in question.lead_up.lines() { press(app, "{line}\r") }
+    Streams.terminal.answer(app, question.lead_up.lines())
     press(app, strokes.map(stroke => stroke.keys).join(""))
     press(app, cancel.keys)
     _ = tasks.sleep(Int(pause_ms) * 1ms)
     app.type_text("\r")
     _ = tasks.sleep(3s)
 
-    failure: List<Text> = if question is :three_choices | :warning {
-      ["FAILED: backlight on"]
-    } else {
-      []
-    }
-
     goes_down = question is :main_menu | :three_choices
     expect events_in(screen(app))
-      == power_up[..3] + failure + power_down[if goes_down { 1 } else { 4 }..]
+      == power_up[..3] + question.failures() + power_down[if goes_down { 1 } else { 4 }..]
     expect screen(app).contains("Nothing was saved.") == (question == :file_name)
     if question == :warning { expect screen(app).trim().ends_with("cut all power now") }
     expect app.exit_code() == if question == :main_menu { 0 } else { none }
@@ -460,20 +387,6 @@ test "a yes that's typed ahead is dropped on a terminal, and counts from a pipe"
     expect output_of("--fail reset-release", "on\nforce\ny\n").contains("FORCED power-off")
   })
 }
-
-table Burst    | keys: Str {
-  y            | "y"
-  yes          | "yes"
-  enter        | "\r"
-  whole_yes    | "yes\r"
-  no           | "n\r"
-  force        | "force\r"
-  escape       | "\u{1b}"
-  pasted_yes   | "\u{1b}[200~yes\u{1b}[201~"
-  half_a_paste | "\u{1b}[200~y"
-}
-
-type Bursts = List<(u8, Burst)> where it.size <= 6
 
 test "whatever is typed before the warning appears, it waits for its own answer" (
   bursts: Bursts,
@@ -501,6 +414,11 @@ test "whatever is typed before the warning appears, it waits for its own answer"
   })
 }
 
+// Each of the next reads gets one of the bytes.
+fn give_bytes(input: Str) {
+  for byte in input.bytes { Stdin.read.answer_next(:ok([byte])) }
+}
+
 test "at any question, input that can't be read is an error, and its plain end isn't" (
   reason: FsError?,
   is_mid_line: Bool,
@@ -514,7 +432,7 @@ test "at any question, input that can't be read is an error, and its plain end i
       Fs, Disk, FileInfo, FileControl = FakeDisk.new() {
   question = each(Question.all)
   input = question.lead_up + if is_mid_line and reason is not none { "y" } else { "" }
-  for byte in input.bytes { Stdin.read.answer_next(:ok([byte])) }
+  give_bytes(input)
   if reason is some(why) { Stdin.read.answer_next(:failed(why)) }
   code = run_session([:backlight_on], built_in)
 
@@ -522,13 +440,7 @@ test "at any question, input that can't be read is an error, and its plain end i
   is_error = reason is some(why) and why != :canceled
   expect Log.line.calls.size == if is_error { 1 } else { 0 }
   expect code == if is_error or question == :file_name { 1 } else { 0 }
-  failure: List<Text> = if question is :three_choices | :warning {
-    ["FAILED: backlight on"]
-  } else {
-    []
-  }
-
-  expect events_in(Stdout.out.utf8_lossy()) == power_up[..3] + failure + power_down[1..]
+  expect events_in(Stdout.out.utf8_lossy()) == power_up[..3] + question.failures() + power_down[1..]
 }
 
 // A logger may print at any moment, and a raw terminal wouldn't start its lines at the left edge.
@@ -566,7 +478,7 @@ test "once the answers have ended at any question, nothing that follows is an an
       Stdout = FakeStdout.new(),
       Stderr = FakeStderr.new(),
       Fs, Disk, FileInfo, FileControl = FakeDisk.new() {
-  for byte in each(Question.all).lead_up.bytes { Stdin.read.answer_next(:ok([byte])) }
+  give_bytes(each(Question.all).lead_up)
   Stdin.read.answer_next(:closed)
   _ = run_session([:backlight_on, :logic_off], built_in)
   expect Stdin.read.calls.last()?.result == :closed
@@ -575,12 +487,9 @@ test "once the answers have ended at any question, nothing that follows is an an
 
 test "y and yes get past the warning in either case, on a terminal or not" with scenarios {
   with_machine(() => {
-    has_terminal = each(false, true)
-    app = start_command("--fail analog-on", has_terminal: has_terminal)
-    for answer in ["on", "force", each("y", "Y", "yes", " YeS "), "quit"] {
-      press(app, if has_terminal { "{answer}\r" } else { "{answer}\n" })
-    }
-
+    streams = each(Streams.all)
+    app = streams.start("--fail analog-on")
+    streams.answer(app, ["on", "force", each("y", "Y", "yes", " YeS "), "quit"])
     expect app.wait_for_exit(5s) == 0
     expect app.stdout().contains("Power was FORCED off.")
   })
@@ -694,33 +603,26 @@ test "after two signals, the power-down finishes and the stronger one ends the p
 
 test "a signal at any question powers the panel down" with scenarios {
   with_machine(() => {
-    has_terminal = each(false, true)
-    app = start_command("--fail backlight-off", has_terminal: has_terminal)
-    for answer in ["on", "standby", "force"][..each(1..4)] {
-      press(app, if has_terminal { "{answer}\r" } else { "{answer}\n" })
-    }
-
+    streams = each(Streams.all)
+    app = streams.start("--fail backlight-off")
+    streams.answer(app, ["on", "standby", "force"][..each(1..4)])
     _ = tasks.sleep(2s)
     signal = each(stop_signals)
     app.signal(signal)
     expect app.wait_for_exit(4s) == 128 + signal.number
-    output = if has_terminal { screen(app) } else { app.stdout() }
-    expect events_in(output) == power_up + ["FAILED: backlight off"] + power_down
+    expect events_in(streams.output(app)) == power_up + ["FAILED: backlight off"] + power_down
   })
 }
 
 test "a signal during a replay or at the file's name powers the panel down" with scenarios {
   with_machine(() => {
-    has_terminal = each(false, true)
-    app = start_command("", has_terminal: has_terminal)
-    for answer in ["on", each("replay", "save")] {
-      press(app, if has_terminal { "{answer}\r" } else { "{answer}\n" })
-    }
-
+    streams = each(Streams.all)
+    app = streams.start("")
+    streams.answer(app, ["on", each("replay", "save")])
     _ = tasks.sleep(100ms)
     app.signal(:term)
     expect app.wait_for_exit(4s) == 143
-    expect events_in(if has_terminal { screen(app) } else { app.stdout() }) == power_up + power_down
+    expect events_in(streams.output(app)) == power_up + power_down
   })
 }
 
@@ -728,12 +630,6 @@ test "a signal during a replay or at the file's name powers the panel down" with
 const stop_signals: List<SignalKind> = [:int, :term, :hup, :quit, :xcpu]
 
 type StopMs = Int where 1 <= it <= 2000
-type FewFaults = List<Step> where it.size <= 6
-
-fn fault_options(faults: [Step]) -> Text {
-  faults.map(step => "--fail {step.name.replace("_", "-")}").join(" ")
-}
-
 type Words = List<Word> where it.size <= 6
 type Word = on | standby | off | save | quit | retry | back | force | yes
 
@@ -793,20 +689,20 @@ test "however often it's asked to stop, the program leaves the panel off" (
   pause_ms: PauseMs,
 ) with scenarios {
   with_machine(() => {
-    has_terminal = each(false, true)
+    streams = each(Streams.all)
     first = each(stop_signals)
 
     // The last step keeps failing, so that the power-down lasts longer than any pause.
     slow_end = List.filled(12, Step.logic_off)
-    app = start_command(fault_options(faults + slow_end), has_terminal: has_terminal)
-    app.type_text(if has_terminal { "on\r" } else { "on\n" })
+    app = streams.start(fault_options(faults + slow_end))
+    app.type_text("on{streams.enter}")
     _ = tasks.sleep(stop_ms * 1ms)
     app.signal(first)
     while app.wait_for_exit(pause_ms * 1ms) is none {
       for signal in stop_signals { app.signal(signal) }
     }
 
-    expect ends_off(if has_terminal { screen(app) } else { app.stdout() })
+    expect ends_off(streams.output(app))
   })
 }
 
@@ -850,7 +746,7 @@ test "a pipe that's closed at the menu powers the panel down at the next print" 
 test "a replay prints the same rows, and leaves the panel alone" with scenarios {
   with_machine(() => {
     output = output_of("--fail backlight-on", "replay\non\nforce\ny\nreplay\n")
-    rows = output.lines().filter(line => line.contains(" +"))
+    rows = rows_in(output)
     expect output.contains("The timeline is empty.")
     expect rows.size == 10 and rows[..5] == rows[5..]
     expect not output.contains("Panel: on")
@@ -862,7 +758,7 @@ test "a saved timeline replays with the same rows" with scenarios {
     live = output_of("--fail reset-assert", "on\noff\nforce\nyes\nsave\nmy run.json\n")
     expect live.contains("Saved 7 events.")
     replayed = output_of("--replay 'my run.json'", "")
-    expect replayed.lines()[1..] == live.lines().filter(line => line.contains(" +"))
+    expect replayed.lines()[1..].map(row => "{row}") == rows_in(live)
     expect replayed.contains("FORCED")
   })
 }
@@ -931,12 +827,6 @@ test "a bad file is refused before any of it is played" with scenarios {
     expect run_command("--replay bad.json --fail logic-on").exit_code == 2
   })
 }
-
-fn rows_in(output: Str) -> List<Text> {
-  output.lines().filter(line => line.contains(" +")).map(row => "{row}")
-}
-
-fn gaps_in(output: Str) -> List<Text> { rows_in(output).map(row => "{row[13..25].trim()}") }
 
 test "a session names its datasheet first, and plans and waits by it" with scenarios {
   with_machine(() => {
@@ -1041,11 +931,6 @@ test "a save holds the datasheet, and replays by it without its file" with scena
     expect run.stderr.contains("the maximum is below the minimum")
   })
 }
-
-const old_file = `{"events":[{"at_micros":500000,"event":{"done":"logic_on"}},`
-  + `{"at_micros":510000,"event":{"done":"analog_on"}},`
-  + `{"at_micros":530000,"event":{"done":"reset_release"}},`
-  + `{"at_micros":650000,"event":{"done":"backlight_on"}}]}`
 
 test "an older file goes by the built-in delays" with scenarios {
   with_machine(() => {
@@ -1181,7 +1066,7 @@ test "a stop at a drawn question waits out long delays too, despite Ctrl-C" with
   with_machine(() => {
     write_file("slow", acme_file([(9, "analog-off 10000")]))
     app = start_command("--panel slow --fail backlight-on", has_terminal: true)
-    for line in each(Question.all).lead_up.lines() { press(app, "{line}\r") }
+    Streams.terminal.answer(app, each(Question.all).lead_up.lines())
     _ = tasks.sleep(2s)
     signal = each(SignalKind.int, :term)
     app.signal(signal)

@@ -1,4 +1,4 @@
-// Datasheets for the other tests.
+// Datasheets and a saved timeline for the other tests.
 import ./datasheet { Datasheet, Delays, Timing, may_have_maximum }
 import ./millis { Millis }
 import ./panel { Step }
@@ -71,3 +71,9 @@ pub fn delays_of(numbers: Numbers?) -> Delays {
 
   Delays { datasheet }
 }
+
+// A power-up by the built-in delays, as it was saved before there were datasheets.
+pub const old_file = `{"events":[{"at_micros":500000,"event":{"done":"logic_on"}},`
+  + `{"at_micros":510000,"event":{"done":"analog_on"}},`
+  + `{"at_micros":530000,"event":{"done":"reset_release"}},`
+  + `{"at_micros":650000,"event":{"done":"backlight_on"}}]}`
