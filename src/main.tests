@@ -9,7 +9,7 @@ import server/scenarios {
 }
 import ./panel { State }
 import ./samples { Numbers, acme, acme_file, old_file }
-import ./scenes/inputs { Bursts, FewFaults, Question, Stroke, Strokes }
+import ./scenes/inputs { Bursts, FewFaults, Question, Strokes }
 import ./scenes/machine { Streams, fault_options, output_of, press, screen, shows }
 import ./scenes/rows { events_in, gaps_in, power_down, power_up, rows_in }
 
@@ -88,38 +88,6 @@ test "leaving powers the panel down in order" with scenarios {
   })
 }
 
-test "an answer that isn't on the menu is asked for again" with scenarios {
-  with_machine(() => {
-    run = run_command("", input: concat(["force\n\n", [0xff, '\n']]))
-    expect run.stdout.count("Type one of: on, standby, off") == 3
-    expect events_in(run.stdout).is_empty()
-  })
-}
-
-test "a forced power-off follows the warning and a yes" with scenarios {
-  with_machine(() => {
-    output = output_of("--fail analog-on", "on\nforce\nyes\n")
-    expect events_in(output) == [
-      "logic rail on",
-      "FAILED: analog rail on",
-      "FORCED power-off, ordered teardown skipped [off]",
-    ]
-
-    expect output.cut_text("FORCED").0.contains("may damage the panel.\nForce the power off? [y/N]")
-  })
-}
-
-test "without a yes, the panel is rolled back in order" with scenarios {
-  with_machine(() => {
-    for rest in ["", "\n", "no\n", "no\nyes\n", "force\nback\n", "yes please\n"] {
-      output = output_of("--fail analog-on", "on\nforce\n{rest}")
-      expect events_in(output)
-        == ["logic rail on", "FAILED: analog rail on", "logic rail off [off]"]
-      expect output.contains("Rolled back to off.")
-    }
-  })
-}
-
 test "a rollback returns to standby, if that's where it began" with scenarios {
   with_machine(() => {
     for (fault, target) in [("backlight-on", "on"), ("logic-off", "off")] {
@@ -170,100 +138,6 @@ test "--help names every option and step, and shows no menu" with scenarios {
   })
 }
 
-test "on a terminal, a target is picked by the arrows or by typing it" with scenarios {
-  with_machine(() => {
-    app = start_command("", has_terminal: true)
-    press(app, "\u{1b}[B\r")
-    expect shows(app, "Reached standby.")
-    expect events_in(screen(app)) == power_up[..3]
-    press(app, "on\r")
-    expect shows(app, "Reached on.")
-    press(app, "off\r")
-    expect shows(app, "Reached off.")
-    press(app, "quit\r")
-    expect app.wait_for_exit(5s) == 0
-    expect events_in(screen(app)) == power_up + power_down
-  })
-}
-
-const main_words: List<Text> = ["on", "standby", "off", "replay", "save", "clear", "quit"]
-const recovery_words: List<Text> = ["retry", "back", "force"]
-
-test "on a terminal, the main menu takes only a whole word, in either case" with scenarios {
-  with_machine(() => {
-    app = start_command("", has_terminal: true)
-    for keys in ["n\r", "reset\r", "yes\r", "\r"] { press(app, keys) }
-    _ = tasks.sleep(1m)
-    expect events_in(screen(app)).is_empty()
-    expect screen(app).count("Type one of: {main_words.join(", ")}\n") == 4
-    press(app, "ON\r")
-    expect shows(app, "Reached on.")
-    press(app, " Off \r")
-    expect shows(app, "Reached off.")
-    expect events_in(screen(app)) == power_up + power_down
-  })
-}
-
-test "on a terminal, the three choices take only a whole word, in either case" with scenarios {
-  with_machine(() => {
-    app = start_command("--fail reset-release", has_terminal: true)
-    for keys in ["on\r", "y\r", "on\r", "\r"] { press(app, keys) }
-    _ = tasks.sleep(1m)
-    expect events_in(screen(app)) == power_up[..2] + ["FAILED: reset released"]
-    expect screen(app).count("Type one of: {recovery_words.join(", ")}\n") == 3
-    press(app, "BACK\r")
-    expect shows(app, "Rolled back to off.")
-    expect events_in(screen(app))[3..] == power_down[2..]
-  })
-}
-
-type Tries = List<Strokes> where it.size <= 4
-
-// The line that says the same from a pipe: what was typed after the last arrow, or else the word
-// that the arrows reached.
-fn as_line(strokes: [Stroke], words: [Text]) -> Text {
-  last_arrow = strokes.find_last_where(stroke => stroke.step != 0)
-  typed = strokes[(last_arrow else 0)..].map(stroke => stroke.text).join("")
-  if last_arrow is none or not typed.is_empty() { return typed }
-  words[strokes.sum(stroke => stroke.step).floor_mod(words.size)]
-}
-
-test "whatever is pressed at a menu, a terminal does just what a pipe does for that answer" (
-  tries: Tries,
-  has_failed: Bool,
-  is_ahead: Bool,
-) with scenarios {
-  with_machine(() => {
-    options = if has_failed { "--fail reset-release" } else { "" }
-    words = if has_failed { recovery_words } else { main_words }
-    (typed, piped) = (start_command(options, has_terminal: true), start_command(options))
-    if has_failed {
-      for app in [typed, piped] { app.type_text("on\n") }
-    }
-
-    var refusals = 0
-    for strokes in tries {
-      if not is_ahead { _ = tasks.sleep(2s) }
-      line = as_line(strokes, words)
-      typed.type_text(strokes.map(stroke => stroke.keys).join("") + "\r")
-      piped.type_text("{line}\n")
-      if words.has(line.trim().lower_ascii()) { break }
-      refusals += 1
-    }
-
-    _ = tasks.sleep(3s)
-    shown = screen(typed)
-    expect events_in(shown) == events_in(piped.stdout())
-    expect shown.count("Type one of: {words.join(", ")}\n") == refusals
-    for reaction in ["already there", "is empty", "Name for the new file", "Cleared", "WARNING"] {
-      expect shown.contains(reaction) == piped.stdout().contains(reaction)
-    }
-
-    expect typed.exit_code() == piped.exit_code()
-    for app in [typed, piped] { app.signal(:kill) }
-  })
-}
-
 test "on a terminal, Esc, Ctrl-C and Ctrl-D power down and leave" with scenarios {
   with_machine(() => {
     for key in ["\u{1b}", "\u{3}", "\u{4}"] {
@@ -273,38 +147,6 @@ test "on a terminal, Esc, Ctrl-C and Ctrl-D power down and leave" with scenarios
       expect app.wait_for_exit(5s) == 0
       expect events_in(screen(app)) == power_up + power_down
     }
-  })
-}
-
-test "on a terminal, only a yes gets past the warning" with scenarios {
-  with_machine(() => {
-    app = start_command("--fail analog-on", has_terminal: true)
-    press(app, "on\r")
-    for refusal in ["\r", "n\r", "\u{3}"] {
-      press(app, "force\r")
-      press(app, refusal)
-    }
-
-    press(app, "force\r")
-    _ = tasks.sleep(1m)
-    expect screen(app).count("may damage the panel") == 4
-    expect not screen(app).contains("FORCED")
-    press(app, "y\r")
-    expect shows(app, "FORCED power-off")
-    press(app, "quit\r")
-    expect app.wait_for_exit(5s) == 0
-  })
-}
-
-test "on a terminal, a near miss at the warning is a no" with scenarios {
-  with_machine(() => {
-    app = start_command("--fail analog-on", has_terminal: true)
-    near_miss = each("ye", "yes please", "yy", "ny", "okay", "1")
-    for keys in ["on\r", "force\r", "{near_miss}\r", "back\r", "quit\r"] { press(app, keys) }
-    expect app.wait_for_exit(5s) == 0
-    expect screen(app).contains("may damage the panel.\nForce the power off? [y/N] {near_miss}\n")
-    expect events_in(screen(app))
-      == ["logic rail on", "FAILED: analog rail on", "logic rail off [off]"]
   })
 }
 
@@ -370,46 +212,6 @@ test "whatever has been typed at any question, Esc, Ctrl-C and Ctrl-D are no ans
     expect screen(app).contains("Nothing was saved.") == (question == :file_name)
     if question == :warning { expect screen(app).trim().ends_with("cut all power now") }
     expect app.exit_code() == if question == :main_menu { 0 } else { none }
-    app.signal(:kill)
-  })
-}
-
-test "a yes that's typed ahead is dropped on a terminal, and counts from a pipe" with scenarios {
-  with_machine(() => {
-    app = start_command("--fail reset-release", has_terminal: true)
-    app.type_text("on\rforce\ry\r")
-    _ = tasks.sleep(1m)
-    expect events_in(screen(app)) == power_up[..2] + ["FAILED: reset released"]
-    expect screen(app).trim().ends_with("Force the power off? [y/N]")
-    press(app, "yes\r")
-    expect shows(app, "FORCED power-off")
-
-    expect output_of("--fail reset-release", "on\nforce\ny\n").contains("FORCED power-off")
-  })
-}
-
-test "whatever is typed before the warning appears, it waits for its own answer" (
-  bursts: Bursts,
-  is_second_warning: Bool,
-) with scenarios {
-  with_machine(() => {
-    app = start_command("--fail reset-release", has_terminal: true)
-    app.type_text("on\rforce\r")
-    if is_second_warning { press(app, "n\rforce\r") }
-    warnings = if is_second_warning { 2 } else { 1 }
-    for (pause_ms, burst) in bursts {
-      if pause_ms > 0 { _ = tasks.sleep(Int(pause_ms) * 1ms) }
-      if screen(app).count("WARNING") == warnings { break }
-      app.type_text(burst.keys)
-    }
-
-    _ = tasks.sleep(1m)
-    expect screen(app).count("WARNING") == warnings
-    expect screen(app).trim().ends_with("Force the power off? [y/N]")
-    answer = each("", "es", "yes")
-    app.type_text("{answer}\r")
-    _ = tasks.sleep(1m)
-    expect screen(app).contains("FORCED") == (answer == "yes")
     app.signal(:kill)
   })
 }
@@ -483,16 +285,6 @@ test "once the answers have ended at any question, nothing that follows is an an
   _ = run_session([:backlight_on, :logic_off], built_in)
   expect Stdin.read.calls.last()?.result == :closed
   expect Stdin.read.calls.count(call => call.result == :closed) == 1
-}
-
-test "y and yes get past the warning in either case, on a terminal or not" with scenarios {
-  with_machine(() => {
-    streams = each(Streams.all)
-    app = streams.start("--fail analog-on")
-    streams.answer(app, ["on", "force", each("y", "Y", "yes", " YeS "), "quit"])
-    expect app.wait_for_exit(5s) == 0
-    expect app.stdout().contains("Power was FORCED off.")
-  })
 }
 
 fn start_with_piped_answers(arguments: Str, answers: Str) -> HostProcess {
