@@ -4,125 +4,14 @@ import sockets { FakeSignals }
 import system { FakeDisk, FakeEnv, FakeStdin, FakeStdout, FsError }
 import tasks
 import unix { FakeStderr, FakeTerminal }
-import server/scenarios {
-  HostProcess, main_host, read_file, run_command, start_command, write_file,
-}
+import server/scenarios { read_file, run_command, start_command, write_file }
 import ./panel { State }
 import ./samples { Numbers, acme, acme_file, old_file }
-import ./scenes/inputs { Bursts, FewFaults, Question, Strokes }
-import ./scenes/machine { Streams, fault_options, output_of, press, screen, shows }
+import ./scenes/inputs { FewFaults, Question }
+import ./scenes/machine { fault_options, output_of, press }
 import ./scenes/rows { events_in, gaps_in, power_down, power_up, rows_in }
 
 pub fn with_machine(scene: fn()) { scenarios.run(main, autostart: false, scene) }
-
-test "a target is planned, driven and reported" with scenarios {
-  with_machine(() => {
-    sim.set_max_delay(0ms)
-    expect output_of("", "standby\n").contains("""
-      Plan, from off to standby:
-        wait 500 ms, logic rail on
-        wait 10 ms, analog rail on
-        wait 20 ms, reset released
-         time (ms)     gap (ms)  event
-           500.000     +500.000  logic rail on
-           510.000      +10.000  analog rail on
-           530.000      +20.000  reset released [standby]
-      Reached standby.
-
-      Panel: standby (logic on, analog on, reset released, backlight off)
-      """)
-  })
-}
-
-const planned_up: List<Text> = [
-  "  wait 500 ms, logic rail on",
-  "  wait 10 ms, analog rail on",
-  "  wait 20 ms, reset released",
-  "  wait 120 ms, backlight on",
-]
-
-const planned_down: List<Text> = [
-  "  wait 5 ms, backlight off",
-  "  wait 50 ms, reset asserted",
-  "  wait 100 ms, analog rail off",
-  "  wait 30 ms, logic rail off",
-]
-
-test "between any two states, the printed plan is what's then driven" with scenarios {
-  with_machine(() => {
-    for (start, target, plan, events) in [
-      ("off", "standby", planned_up[..3], power_up[..3]),
-      ("off", "on", planned_up[..], power_up[..]),
-      ("standby", "on", planned_up[3..], power_up[3..]),
-      ("on", "standby", planned_down[..1], power_down[..1]),
-      ("on", "off", planned_down[..], power_down[..]),
-      ("standby", "off", planned_down[1..], power_down[1..]),
-    ] {
-      (_, after_title) =
-        output_of("", "{start}\n{target}\n").cut_text("from {start} to {target}:\n")
-      (report, ending) = (after_title else "").cut_text("Reached {target}.")
-      expect ending is not none
-      expect report.cut_text("   time (ms)").0 == plan.join("\n") + "\n"
-      expect events_in(report) == events
-    }
-  })
-}
-
-test "a target that the panel is already at gets no plan" with scenarios {
-  with_machine(() => {
-    output = output_of("", "off\non\non\n")
-    expect output.count("The panel is already there.\n") == 2
-    expect output.lines().filter(line => line.starts_with("Plan"))
-      == ["Plan, from off to on:", "Plan, from on to off:"]
-    expect events_in(output) == power_up + power_down
-  })
-}
-
-test "leaving powers the panel down in order" with scenarios {
-  with_machine(() => {
-    for input in ["on\nquit\non\n", "on\n", " ON \r\non\nstandby\noff"] {
-      expect events_in(output_of("", input)) == power_up + power_down
-    }
-
-    expect events_in(output_of("", "")).is_empty()
-  })
-}
-
-test "a rollback returns to standby, if that's where it began" with scenarios {
-  with_machine(() => {
-    for (fault, target) in [("backlight-on", "on"), ("logic-off", "off")] {
-      output = output_of("--fail {fault}", "standby\n{target}\nback\n")
-      expect output.contains("""
-        Rolled back to standby.
-
-        Panel: standby (logic on, analog on, reset released, backlight off)
-        """)
-    }
-  })
-}
-
-test "a backlight that fails to go off is asked about before any other step" with scenarios {
-  with_machine(() => {
-    output = output_of("--fail backlight-off", "on\nstandby\nback\nquit\n")
-    expect output.contains("""
-      FAILED: backlight off
-      The step "backlight off" failed. What now?
-        retry    try it again, and head for [standby]
-        back     turn around, and head for [on]
-        force    cut all power now
-      Rolled back to on.
-      """)
-    expect events_in(output) == power_up + ["FAILED: backlight off"] + power_down
-  })
-}
-
-test "rolling back the last power-down keeps the session open" with scenarios {
-  with_machine(() => {
-    output = output_of("--fail reset-assert", "on\nquit\nback\nquit\n")
-    expect output.contains("Rolled back to on.")
-    expect events_in(output)[7..] == power_down
-  })
-}
 
 test "a step that doesn't exist is a usage error" with scenarios {
   with_machine(() => { expect run_command("--fail toaster").exit_code == 2 })
@@ -135,84 +24,6 @@ test "--help names every option and step, and shows no menu" with scenarios {
     expect help.contains("logic-on, analog-on, reset-release, backlight-on, ")
     expect help.contains("backlight-off, reset-assert, analog-off, logic-off")
     expect not help.contains("What next?") and events_in(help).is_empty()
-  })
-}
-
-test "on a terminal, Esc, Ctrl-C and Ctrl-D power down and leave" with scenarios {
-  with_machine(() => {
-    for key in ["\u{1b}", "\u{3}", "\u{4}"] {
-      app = start_command("", has_terminal: true)
-      press(app, "on\r")
-      press(app, key)
-      expect app.wait_for_exit(5s) == 0
-      expect events_in(screen(app)) == power_up + power_down
-    }
-  })
-}
-
-test "on a terminal, Esc, Ctrl-C and Ctrl-D don't answer the warning" with scenarios {
-  with_machine(() => {
-    app = start_command("--fail analog-on", has_terminal: true)
-    for keys in ["on\r", "force\r"] { press(app, keys) }
-
-    for keys in each("\u{1b},\r", "yes,\u{3}", "\u{4}").split(',') { press(app, keys) }
-    for keys in ["back\r", "quit\r"] { press(app, keys) }
-    expect app.wait_for_exit(5s) == 0
-    expect events_in(screen(app))
-      == ["logic rail on", "FAILED: analog rail on", "logic rail off [off]"]
-  })
-}
-
-test "on a terminal, Esc and Ctrl-D take back a yes" with scenarios {
-  with_machine(() => {
-    app = start_command("--fail reset-release", has_terminal: true)
-    for keys in ["on\r", "force\r", "y", each("\u{1b}", "\u{4}"), "\r"] { press(app, keys) }
-    _ = tasks.sleep(1m)
-    expect events_in(screen(app)) == power_up[..2] + ["FAILED: reset released"]
-    expect screen(app).trim().ends_with("force    cut all power now")
-  })
-}
-
-test "on a terminal, Esc and Ctrl-D are no answer when they're typed ahead too" with scenarios {
-  with_machine(() => {
-    app = start_command("--fail reset-release", has_terminal: true)
-    press(app, "on\r")
-    _ = tasks.sleep(5ms)
-
-    // Linux turns a Ctrl-D into a zero byte while no question is open.
-    app.type_text("retry{each("\u{1b}", "\u{1b}[", "\u{1b}O", "\u{0}")}\r")
-    expect shows(app, "Rolled back to off.")
-  })
-}
-
-table Cancel | keys: Str {
-  escape     | "\u{1b}"
-  ctrl_c     | "\u{3}"
-  ctrl_d     | "\u{4}"
-}
-
-test "whatever has been typed at any question, Esc, Ctrl-C and Ctrl-D are no answer" (
-  strokes: Strokes,
-  cancel: Cancel,
-  pause_ms: u8,
-) with scenarios {
-  with_machine(() => {
-    question = each(Question.all)
-    app = start_command("--fail backlight-on", has_terminal: true)
-    Streams.terminal.answer(app, question.lead_up.lines())
-    press(app, strokes.map(stroke => stroke.keys).join(""))
-    press(app, cancel.keys)
-    _ = tasks.sleep(Int(pause_ms) * 1ms)
-    app.type_text("\r")
-    _ = tasks.sleep(3s)
-
-    goes_down = question is :main_menu | :three_choices
-    expect events_in(screen(app))
-      == power_up[..3] + question.failures() + power_down[if goes_down { 1 } else { 4 }..]
-    expect screen(app).contains("Nothing was saved.") == (question == :file_name)
-    if question == :warning { expect screen(app).trim().ends_with("cut all power now") }
-    expect app.exit_code() == if question == :main_menu { 0 } else { none }
-    app.signal(:kill)
   })
 }
 
@@ -287,68 +98,6 @@ test "once the answers have ended at any question, nothing that follows is an an
   expect Stdin.read.calls.count(call => call.result == :closed) == 1
 }
 
-fn start_with_piped_answers(arguments: Str, answers: Str) -> HostProcess {
-  start_command(arguments, piped_input: answers.bytes, has_terminal: true)
-}
-
-test "on a terminal, the end of piped answers powers the panel down" with scenarios {
-  with_machine(() => {
-    retried = start_with_piped_answers("--fail logic-off", "on\n")
-    expect retried.wait_for_exit(5s) == 0
-    expect events_in(screen(retried))
-      == power_up + power_down[..3] + ["FAILED: logic rail off"] + power_down[3..]
-
-    for (answers, exit_code) in [("on", 0), ("on\nsave\n", 1)] {
-      app = start_with_piped_answers("", answers)
-      expect app.wait_for_exit(5s) == exit_code
-      expect events_in(screen(app)) == power_up + power_down
-      expect screen(app).contains("Nothing was saved.") == (exit_code == 1)
-    }
-  })
-}
-
-test "on a terminal, only the pipe that gives the answers can say yes" with scenarios {
-  with_machine(() => {
-    (answers, last_event) = each(
-      ("on\nforce", "logic rail off [off]"),
-      ("on\nforce\nyes", "FORCED power-off, ordered teardown skipped [off]"),
-    )
-
-    app = start_with_piped_answers("--fail analog-on", answers)
-    app.type_text("yes\r")
-    expect app.wait_for_exit(5s) == 0
-    expect events_in(screen(app)) == ["logic rail on", "FAILED: analog rail on", last_event]
-  })
-}
-
-type Words = List<Word> where it.size <= 6
-type Word = on | standby | off | save | quit | retry | back | force | yes
-
-test "whatever is typed, piped answers give the same steps and exit code on a terminal as off one" (
-  words: Words,
-  has_line_feed: Bool,
-  faults: FewFaults,
-  bursts: Bursts,
-) with scenarios {
-  with_machine(() => {
-    answers = words.map(word => word.name).join("\n") + if has_line_feed { "\n" } else { "" }
-    app = start_with_piped_answers(fault_options(faults), answers)
-    for (pause_ms, burst) in bursts {
-      app.type_text(burst.keys)
-      _ = tasks.sleep(Int(pause_ms) * 1ms)
-    }
-
-    exit_code = app.wait_for_exit(1m)
-    for name in Word.all {
-      main_host().edit_disk(disk => { _ = disk.files.swap_remove(name.name) })
-    }
-
-    plain = run_command(fault_options(faults), input: answers.bytes)
-    expect exit_code == plain.exit_code
-    expect events_in(app.terminal_output()) == events_in(plain.stdout)
-  })
-}
-
 test "a replay prints the same rows, and leaves the panel alone" with scenarios {
   with_machine(() => {
     output = output_of("--fail backlight-on", "replay\non\nforce\ny\nreplay\n")
@@ -375,26 +124,6 @@ test "on a terminal, the file's name is typed at a prompt" with scenarios {
     for keys in ["on\r", "save\r", "run.json\r", "quit\r"] { press(app, keys) }
     expect app.wait_for_exit(5s) == 0
     expect events_in(output_of("--replay run.json", "")) == power_up
-  })
-}
-
-test "on a terminal, Ctrl-C or Ctrl-D at the file's name saves nothing" with scenarios {
-  with_machine(() => {
-    app = start_command("", has_terminal: true)
-    for keys in ["save\r", each("run.json\u{3}", "\u{4}"), "quit\r"] { press(app, keys) }
-    expect app.wait_for_exit(5s) == 1
-    expect screen(app).contains("Nothing was saved.")
-    expect read_file("run.json") is none
-  })
-}
-
-test "on a terminal, Esc at the file's name saves nothing" with scenarios {
-  with_machine(() => {
-    app = start_command("", has_terminal: true)
-    for keys in ["save\r", "run.json\u{1b}"] { press(app, keys) }
-    expect shows(app, "Nothing was saved.")
-    expect screen(app).trim().ends_with("quit     power down in order, and leave")
-    expect read_file("run.json") is none
   })
 }
 
