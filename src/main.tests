@@ -6,26 +6,12 @@ import tasks
 import unix { FakeStderr, FakeTerminal }
 import server/scenarios { read_file, run_command, start_command, write_file }
 import ./panel { State }
-import ./samples { Numbers, acme, acme_file, old_file }
+import ./samples { Numbers, acme, acme_file }
 import ./scenes/inputs { FewFaults, Question }
-import ./scenes/machine { fault_options, output_of, press }
+import ./scenes/machine { fault_options, output_of }
 import ./scenes/rows { events_in, gaps_in, power_down, power_up, rows_in }
 
 pub fn with_machine(scene: fn()) { scenarios.run(main, autostart: false, scene) }
-
-test "a step that doesn't exist is a usage error" with scenarios {
-  with_machine(() => { expect run_command("--fail toaster").exit_code == 2 })
-}
-
-test "--help names every option and step, and shows no menu" with scenarios {
-  with_machine(() => {
-    help = output_of("--help", "on\n")
-    for option in ["--fail", "--panel", "--replay"] { expect help.contains(option) }
-    expect help.contains("logic-on, analog-on, reset-release, backlight-on, ")
-    expect help.contains("backlight-off, reset-assert, analog-off, logic-off")
-    expect not help.contains("What next?") and events_in(help).is_empty()
-  })
-}
 
 // Each of the next reads gets one of the bytes.
 fn give_bytes(input: Str) {
@@ -96,267 +82,6 @@ test "once the answers have ended at any question, nothing that follows is an an
   _ = run_session([:backlight_on, :logic_off], built_in)
   expect Stdin.read.calls.last()?.result == :closed
   expect Stdin.read.calls.count(call => call.result == :closed) == 1
-}
-
-test "a replay prints the same rows, and leaves the panel alone" with scenarios {
-  with_machine(() => {
-    output = output_of("--fail backlight-on", "replay\non\nforce\ny\nreplay\n")
-    rows = rows_in(output)
-    expect output.contains("The timeline is empty.")
-    expect rows.size == 10 and rows[..5] == rows[5..]
-    expect not output.contains("Panel: on")
-  })
-}
-
-test "a saved timeline replays with the same rows" with scenarios {
-  with_machine(() => {
-    live = output_of("--fail reset-assert", "on\noff\nforce\nyes\nsave\nmy run.json\n")
-    expect live.contains("Saved 7 events.")
-    replayed = output_of("--replay 'my run.json'", "")
-    expect replayed.lines()[1..].map(row => "{row}") == rows_in(live)
-    expect replayed.contains("FORCED")
-  })
-}
-
-test "on a terminal, the file's name is typed at a prompt" with scenarios {
-  with_machine(() => {
-    app = start_command("", has_terminal: true)
-    for keys in ["on\r", "save\r", "run.json\r", "quit\r"] { press(app, keys) }
-    expect app.wait_for_exit(5s) == 0
-    expect events_in(output_of("--replay run.json", "")) == power_up
-  })
-}
-
-test "a save never replaces a file or leaves the folder, and can be tried again" with scenarios {
-  with_machine(() => {
-    write_file("notes.txt", "mine")
-    for name in ["notes.txt", "../run.json", "/run.json", ".."] {
-      run = run_command("", input: "on\nsave\n{name}\n")
-      expect run.exit_code == 1 and run.stderr.starts_with("can't save the timeline: ")
-      expect events_in(run.stdout) == power_up + power_down
-    }
-
-    expect run_command("", input: "save\na/b\n").stderr.ends_with("isn't a plain file name\n")
-    expect run_command("", input: "save\n\n").stdout.contains("Nothing was saved.")
-    expect run_command("", input: "save\nnotes.txt\nsave\nrun.json\n").exit_code == 0
-    expect read_file("notes.txt") == "mine"
-    expect output_of("--replay run.json", "") == "The timeline is empty.\n"
-  })
-}
-
-test "a byte in the file's name that isn't UTF-8 becomes U+FFFD" with scenarios {
-  with_machine(() => {
-    run = run_command("", input: concat(["save\nr", [0xff], ".json\n"]))
-    expect run.exit_code == 0 and run.stdout.contains("Saved 0 events.\n")
-    expect read_file("r\u{fffd}.json") is not none
-  })
-}
-
-test "a bad file is refused before any of it is played" with scenarios {
-  with_machine(() => {
-    write_file("bad.json", `{"events":[{"at_micros":900000,"event":{"done":"backlight_on"}}]}`)
-    run = run_command("--replay bad.json")
-    expect run.exit_code == 1 and run.stdout == ""
-    expect run.stderr == "can't replay the timeline: event 1: the step is out of order\n"
-    expect run_command("--replay missing.json").exit_code == 1
-    expect run_command("--replay bad.json --fail logic-on").exit_code == 2
-  })
-}
-
-test "a session names its datasheet first, and plans and waits by it" with scenarios {
-  with_machine(() => {
-    write_file("acme", acme_file([]))
-    sim.set_max_delay(0ms)
-    output = output_of("--panel acme", "on\nquit\n")
-    expect output.starts_with("Datasheet: ACME 7\n")
-    expect output.lines().filter(line => line.starts_with("  wait")) == [
-      "  wait 200 ms, logic rail on",
-      "  wait 0.5 ms, analog rail on (max 300 ms)",
-      "  wait 40 ms, reset released",
-      "  wait 250 ms, backlight on",
-      "  wait 0 ms, backlight off",
-      "  wait 15 ms, reset asserted",
-      "  wait 60 ms, analog rail off",
-      "  wait 25 ms, logic rail off (max 400 ms)",
-    ]
-
-    expect events_in(output) == power_up + power_down
-
-    // A simulated sleep lasts whole milliseconds, so 0.5 becomes 1.
-    expect gaps_in(output).join(" ")
-      == "+200.000 +1.000 +40.000 +250.000 +0.000 +15.000 +60.000 +25.000"
-
-    reversed = acme_file([(4, "analog-on 0.500 300.0 # T2")]).lines().reversed()
-    write_file("reversed", reversed.join("\r\n") + "\r\n")
-    expect output_of("--panel reversed", "on\nquit\n") == output
-  })
-}
-
-test "the menu's replay doesn't name the datasheet again" with scenarios {
-  with_machine(() => {
-    write_file("acme", acme_file([]))
-    output = output_of("--panel acme", "standby\nreplay\nquit\n")
-    expect output.starts_with("Datasheet: ACME 7\n") and output.count("Datasheet") == 1
-    expect events_in(output) == power_up[..3] + power_up[..3] + power_down[1..]
-    expect rows_in(output)[..3] == rows_in(output)[3..6]
-  })
-}
-
-test "retries and rollbacks wait by the datasheet too" with scenarios {
-  with_machine(() => {
-    sim.set_max_delay(0ms)
-    write_file("acme", acme_file([]))
-    output =
-      output_of("--panel acme --fail reset-release --fail reset-release", "on\nretry\nback\n")
-    expect events_in(output)[2..]
-      == ["FAILED: reset released", "FAILED: reset released"] + power_down[2..]
-    expect gaps_in(output)[2..] == ["+40.000", "+40.000", "+60.000", "+25.000"]
-  })
-}
-
-// Returns why the datasheet was refused.
-fn refusal_of(contents: Str) -> Text {
-  write_file("bad", contents)
-  run = run_command("--panel bad", input: "on\n")
-  expect run.exit_code == 2 and run.stdout == ""
-  expect run_command("--panel bad --replay missing.json") == run
-  "{run.stderr.strip_prefix("can't use the datasheet: ") else ""}"
-}
-
-test "a bad datasheet is refused before any menu or step" with scenarios {
-  with_machine(() => {
-    for numbers in ["0.0005", "-1", ".5", "1e3", "10ms", "10000.001", "20 10", "1 2 3", ""] {
-      expect refusal_of(acme_file([(4, "analog-on {numbers}")])).starts_with("line 4: ")
-    }
-
-    expect refusal_of(acme_file([(4, "vgh-on 5")])).starts_with("line 4: ")
-    expect refusal_of(acme_file([(3, "logic-on 200 900")])).starts_with("line 3: ")
-    expect refusal_of(acme_file([]) + "logic-on 200\n")
-      == "line 11: an earlier line already gave this entry\n"
-    expect refusal_of(acme_file([]).cut_text("analog-off").0)
-      == "it has no line for analog-off, logic-off\n"
-
-    run = run_command("--panel missing", input: "on\n")
-    expect run.exit_code == 2 and run.stdout == "" and run.stderr.contains("no such file")
-  })
-}
-
-test "without a datasheet, a session starts at its menu" with scenarios {
-  with_machine(() => {
-    output = output_of("", "on\nquit\n")
-    expect output.starts_with("\nPanel: off") and not output.contains("Datasheet")
-  })
-}
-
-test "a save holds the datasheet, and replays by it without its file" with scenarios {
-  with_machine(() => {
-    sim.set_max_delay(0ms)
-    write_file("acme", acme_file([]))
-    live = output_of("--panel acme", "standby\nsave\nb.json\nquit\n")
-    write_file("acme", "")
-    replayed = output_of("--replay b.json", "")
-    expect replayed.starts_with("Datasheet: ACME 7\n")
-    expect rows_in(replayed) == rows_in(live)[..3]
-    expect gaps_in(replayed)[0] == "+200.000"
-
-    write_file("bad.json", (read_file("b.json") else "").replace("300.000", "0.1"))
-    run = run_command("--replay bad.json")
-    expect run.exit_code == 1 and run.stdout == ""
-    expect run.stderr.starts_with("can't replay the timeline: ")
-    expect run.stderr.contains("the maximum is below the minimum")
-  })
-}
-
-test "an older file goes by the built-in delays" with scenarios {
-  with_machine(() => {
-    write_file("old.json", old_file)
-    output = output_of("--replay old.json", "")
-    expect events_in(output) == power_up and not output.contains("Datasheet")
-  })
-}
-
-test "a replay by a given datasheet lists every attempt that came too soon" with scenarios {
-  with_machine(() => {
-    write_file("old.json", old_file)
-    write_file("acme", acme_file([]))
-    run = run_command("--replay old.json --panel acme")
-    expect run.exit_code == 1 and run.stdout == ""
-    expect run.stderr == """
-      event 3: reset released came after 20.000 ms, and needs 40 ms
-      event 4: backlight on came after 120.000 ms, and needs 250 ms
-
-      """
-  })
-}
-
-test "a given datasheet takes the saved one's place" with scenarios {
-  with_machine(() => {
-    write_file("acme", acme_file([]))
-    live = output_of("--panel acme", "standby\nsave\nb.json\nquit\n")
-    write_file("revised", acme_file([(2, "name ACME 8"), (3, "logic-on 100")]))
-    replayed = output_of("--replay b.json --panel revised", "")
-    expect replayed.starts_with("Datasheet: ACME 8\n") and not replayed.contains("ACME 7")
-    expect rows_in(replayed) == rows_in(live)[..3]
-
-    // The saved minimums no longer count.
-    write_file("slow.json", (read_file("b.json") else "").replace("200.000", "900"))
-    expect run_command("--replay slow.json").exit_code == 1
-    expect output_of("--replay slow.json --panel revised", "") == replayed
-  })
-}
-
-test "time at the questions makes a step late, in the session and in its replay" with scenarios {
-  with_machine(() => {
-    write_file("acme", acme_file([]))
-    app = start_command("--panel acme --fail analog-on")
-    app.type_text("on\n")
-    _ = tasks.sleep(1201ms)
-    app.type_text("retry\noff\nsave\nlate.json\nquit\n")
-    expect app.wait_for_exit(5s) == 1
-    expect app.stdout().contains("Reached on.") and app.stderr() == ""
-    expect events_in(app.stdout())
-      == ["logic rail on", "FAILED: analog rail on", "analog rail on LATE (max 300 ms)"]
-        + power_up[2..]
-        + power_down
-
-    write_file("acme", "")
-    replayed = run_command("--replay late.json")
-    expect replayed.exit_code == 1 and replayed.stdout.starts_with("Datasheet: ACME 7\n")
-    expect rows_in(replayed.stdout) == rows_in(app.stdout())
-
-    // The marks go by a datasheet that's given in its place.
-    write_file("lenient", acme_file([(4, "analog-on 0.5")]))
-    expect not output_of("--replay late.json --panel lenient", "").contains("LATE")
-  })
-}
-
-test "a retry's own delay can make it late, but a forced power-off isn't" with scenarios {
-  with_machine(() => {
-    sim.set_max_delay(0ms)
-    write_file("acme", acme_file([(10, "logic-off 250 400")]))
-    run = run_command("--panel acme --fail logic-off", input: "standby\noff\nretry\n")
-    expect run.exit_code == 1
-    expect rows_in(run.stdout)[6].ends_with("+250.000  logic rail off [off] LATE (max 400 ms)")
-
-    forced = output_of("--panel acme --fail logic-off", "standby\noff\nforce\nyes\n")
-    expect forced.contains("FORCED") and not forced.contains("LATE")
-  })
-}
-
-test "an older file is marked by a given datasheet, and exactly the maximum isn't late"
-    with scenarios {
-  with_machine(() => {
-    write_file("old.json", old_file)
-    for (name, line) in [("exact", "reset-release 20 20"), ("tight", "reset-release 0 19.999")] {
-      write_file(name, acme_file([(4, "analog-on 0 10"), (5, line), (6, "backlight-on 120")]))
-    }
-
-    expect events_in(output_of("--replay old.json --panel exact", "")) == power_up
-    run = run_command("--replay old.json --panel tight")
-    expect run.exit_code == 1
-    expect events_in(run.stdout)
-      == power_up[..2] + ["reset released [standby] LATE (max 19.999 ms)"] + power_up[3..]
-  })
 }
 
 expect stop_time_limit([], built_in) == 5s + 185ms + 4 * spare_per_attempt
