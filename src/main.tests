@@ -1,4 +1,5 @@
-// These tests run the real main on a simulated machine.
+// Most tests of the whole program are in scenes/, with a file for each subject. Those that are here
+// break or watch a session's streams, which a scene can't do.
 import sim
 import sockets { FakeSignals }
 import system { FakeDisk, FakeEnv, FakeStdin, FakeStdout, FsError }
@@ -9,7 +10,16 @@ import ./samples { acme }
 import ./scenes/inputs { Question }
 import ./scenes/rows { events_in, power_down, power_up }
 
+// Runs a scene, in which the real main can be started on a simulated machine.
 pub fn with_machine(scene: fn()) { scenarios.run(main, autostart: false, scene) }
+
+with Terminal = FakeTerminal { attached: false },
+  Signals = FakeSignals.new(),
+  Env = FakeEnv.new(),
+  Stdin = FakeStdin.new([]),
+  Stdout = FakeStdout.new(),
+  Stderr = FakeStderr.new(),
+  Fs, Disk, FileInfo, FileControl = FakeDisk.new()
 
 // Each of the next reads gets one of the bytes.
 fn give_bytes(input: Str) {
@@ -19,14 +29,7 @@ fn give_bytes(input: Str) {
 test "at any question, input that can't be read is an error, and its plain end isn't" (
   reason: FsError?,
   is_mid_line: Bool,
-)
-    with Terminal = FakeTerminal { attached: false },
-      Signals = FakeSignals.new(),
-      Env = FakeEnv.new(),
-      Stdin = FakeStdin.new([]),
-      Stdout = FakeStdout.new(),
-      Stderr = FakeStderr.new(),
-      Fs, Disk, FileInfo, FileControl = FakeDisk.new() {
+) {
   question = each(Question.all)
   input = question.lead_up + if is_mid_line and reason is not none { "y" } else { "" }
   give_bytes(input)
@@ -40,15 +43,19 @@ test "at any question, input that can't be read is an error, and its plain end i
   expect events_in(Stdout.out.utf8_lossy()) == power_up[..3] + question.failures() + power_down[1..]
 }
 
+// A named pipe can get another writer after its end, and a file can grow.
+test "once the answers have ended at any question, nothing that follows is an answer"
+    with Stdin = FakeStdin.new("on\nforce\nyes\n") {
+  give_bytes(each(Question.all).lead_up)
+  Stdin.read.answer_next(:closed)
+  _ = run_session([:backlight_on, :logic_off], built_in)
+  expect Stdin.read.calls.last()?.result == :closed
+  expect Stdin.read.calls.count(call => call.result == :closed) == 1
+}
+
 // A logger may print at any moment, and a raw terminal wouldn't start its lines at the left edge.
 test "at any question, the terminal isn't left raw while the output is piped"
-    with Terminal = FakeTerminal { has_piped_output: true },
-      Signals = FakeSignals.new(),
-      Env = FakeEnv.new(),
-      Stdin = FakeStdin.new([]),
-      Stdout = FakeStdout.new(),
-      Stderr = FakeStderr.new(),
-      Fs, Disk, FileInfo, FileControl = FakeDisk.new() {
+    with Terminal = FakeTerminal { has_piped_output: true } {
   sim.set_max_delay(0ms)
   answers = each(Question.all).lead_up + "\u{4}"
   for index, line in answers.lines() { Stdin.after(1s * (index + 1), concat([line, "\n"])) }
@@ -64,22 +71,6 @@ test "at any question, the terminal isn't left raw while the output is piped"
       }
     },
   )
-}
-
-// A named pipe can get another writer after its end, and a file can grow.
-test "once the answers have ended at any question, nothing that follows is an answer"
-    with Terminal = FakeTerminal { attached: false },
-      Signals = FakeSignals.new(),
-      Env = FakeEnv.new(),
-      Stdin = FakeStdin.new("on\nforce\nyes\n"),
-      Stdout = FakeStdout.new(),
-      Stderr = FakeStderr.new(),
-      Fs, Disk, FileInfo, FileControl = FakeDisk.new() {
-  give_bytes(each(Question.all).lead_up)
-  Stdin.read.answer_next(:closed)
-  _ = run_session([:backlight_on, :logic_off], built_in)
-  expect Stdin.read.calls.last()?.result == :closed
-  expect Stdin.read.calls.count(call => call.result == :closed) == 1
 }
 
 expect stop_time_limit([], built_in) == 5s + 185ms + 4 * spare_per_attempt
