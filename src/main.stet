@@ -10,7 +10,7 @@ import ./datasheet { Delays, built_in }
 import ./datasheet_file
 import ./operator { Person }
 import ./output
-import ./panel { State, Step }
+import ./panel { Step }
 import ./questions { InputHistory, InputLog }
 import ./recording
 import ./recovery { Operator }
@@ -111,21 +111,6 @@ fn replay_file(path: Path, given: Delays) -> u8 {
   exit_code_for(timeline)
 }
 
-// A sleep can run a little over, and that adds up if there are thousands of faults.
-const spare_per_attempt = 10ms
-
-// How long a stop may take before the program is killed. It has to be set before the session, so
-// it allows for a power-down from on, with none of the faults used up.
-fn stop_time_limit(faults: [Step], delays: Delays) -> Duration {
-  var limit = 5s
-  for step in panel.plan(State.on.lines(), :off) {
-    attempts = 1 + faults.count(fault => fault == step)
-    limit += (delays.minimum(step) + spare_per_attempt) * attempts
-  }
-
-  limit
-}
-
 fn read_delays(datasheet: cli.File?) -> Delays {
   claim if succeeds and datasheet is not none {
     last datasheet_file.parse returned sheet and identical(result.datasheet, sheet)
@@ -148,6 +133,6 @@ fn main() -> u8 {
   if options.replay is some(file) { return replay_file(file.path(), delays) }
 
   // A signal cancels the session, which then powers the panel down before the program ends.
-  limit = stop_time_limit(options.faults, delays)
+  limit = stop.time_limit_for(options.faults, delays)
   stop.run_until_stopped(limit, () => run_session(options.faults, delays))
 }

@@ -6,7 +6,6 @@ import system { FakeDisk, FakeEnv, FakeStdin, FakeStdout, FsError }
 import tasks
 import unix { FakeStderr, FakeTerminal }
 import server/scenarios
-import ./samples { acme }
 import ./scenes/inputs { Question }
 import ./scenes/rows { events_in, power_down, power_up }
 
@@ -72,8 +71,3 @@ test "at any question, the terminal isn't left raw while the output is piped"
     },
   )
 }
-
-expect stop_time_limit([], built_in) == 5s + 185ms + 4 * spare_per_attempt
-
-expect stop_time_limit([:analog_off, :logic_on, :analog_off], acme())
-  == 5s + 220ms + 6 * spare_per_attempt

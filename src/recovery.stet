@@ -3,7 +3,7 @@
 import ./board { Board }
 import ./panel { Lines, State, Step, route }
 import ./sequencer { Sequencer }
-import ./transition { Outcome, Transition, driven, failures, is_stopped, is_undisturbed }
+import ./transition { Outcome, Transition, driven, failures, has_seen_stop, is_undisturbed }
 
 // A step failed on the way to `goal`. Turning around would lead to `other_end`.
 pub data Stall { step: Step, goal: State, other_end: State }
@@ -61,8 +61,8 @@ pub fn run_transition(edit sequencer: Sequencer, origin: State, target: State) -
 
   // Unless the program is being stopped, no step follows a failed one until the operator has been
   // asked, and nor does the end of the transition.
-  claim before Board.drive { is_stopped() or is_every_failure_asked() }
-  claim is_stopped() or is_every_failure_asked()
+  claim before Board.drive { has_seen_stop() or is_every_failure_asked() }
+  claim has_seen_stop() or is_every_failure_asked()
 
   // Only failures can keep it going: it makes at most 8 attempts, and 8 more after each failure.
   claim before Board.drive { Board.drive.calls.size < 8 * (failures() + 1) }

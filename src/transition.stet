@@ -43,19 +43,19 @@ pub fn Transition.head_down(edit self) {
   @is_rolling_back = @origin.height < @target.height
 }
 
-// The claims are about a transition's own checks, and not those that the questions make.
-fn is_stopping() -> Bool { stop.has_come() }
+// Looks for a stop. The claims name this and not `stop.has_come`, which the questions call too.
+fn sees_stop() -> Bool { stop.has_come() }
+
+// One of the transition's looks so far has found a stop.
+pub spec fn has_seen_stop() -> Bool { sees_stop returned true }
 
 // The steps that have been sent to the board, in order.
 pub spec fn driven() -> [Step] { Board.drive.calls.map(call => call.args.step) }
 
 // No step has failed, and the program isn't being stopped.
 pub spec fn is_undisturbed() -> Bool {
-  Board.drive never returned :failed and is_stopping never returned true
+  Board.drive never returned :failed and sees_stop never returned true
 }
-
-// It has been noticed that the program is being stopped.
-pub spec fn is_stopped() -> Bool { is_stopping returned true }
 
 // How many attempts have failed.
 pub spec fn failures() -> Int { Board.drive.calls.count(call => call.result == :failed) }
@@ -77,8 +77,8 @@ pub fn Transition.advance(edit self, edit sequencer: Sequencer) -> Step? {
   }
 
   // Unless the program is being stopped, the first step that fails is the last, and is returned.
-  claim before Board.drive { is_stopped() or Board.drive never returned :failed }
-  claim is_stopped() or (result is not none) == Board.drive returned :failed
+  claim before Board.drive { has_seen_stop() or Board.drive never returned :failed }
+  claim has_seen_stop() or (result is not none) == Board.drive returned :failed
 
   // Apart from failures, it takes at most 8 steps: all the way up, and then all the way down.
   claim before Board.drive { Board.drive.calls.size < 8 + failures() }
@@ -93,7 +93,7 @@ pub fn Transition.advance(edit self, edit sequencer: Sequencer) -> Step? {
     // A stop that comes during the delay calls the step off, so nothing may wait after this check.
     next = sequencer.lines().next_step(@goal())
     if next is some(step) { sequencer.sleep_until_due(step) }
-    if is_stopping() { break }
+    if sees_stop() { break }
 
     step = try next
     if not sequencer.attempt(step) { return step }
