@@ -1,6 +1,9 @@
-// Asks questions on a terminal, a key at a time. Fails with NoTerminal if it can't draw on one.
+// Draws questions on the terminal, and reads their answers a key at a time. Standard input has to
+// be that terminal.
+//
+// A question fails with NoTerminal if it can't be drawn, with Interrupted if the program is
+// stopped, and with an FsError if the keys can't be read.
 
-import io
 import screen_io { Interrupted, ScreenIo }
 import tasks
 import terminal
@@ -12,11 +15,8 @@ import ./stop
 
 const bold = Style { bold: true }
 
-// What becomes of the keys that were typed before a question appeared.
-pub type TypeAhead = kept | dropped
-
 // Returns the word of the choice, or none if there's no answer.
-pub fn choose(question: Str, choices: [Choice]) -> Text? {
+pub fn choose(prompt: Str, choices: [Choice]) -> Text? {
   proved require not choices.is_empty()
 
   var menu = Menu(choices), answer: Text? = none
@@ -31,13 +31,13 @@ pub fn choose(question: Str, choices: [Choice]) -> Text? {
       true
     })
 
-    if answer_field(question, edit menu.typed) {
+    if answer_field(prompt, edit menu.typed) {
       if menu.pick() is some(index) {
         answer = menu.choices[index].word
-        echo(question, menu.choices[index].label())
+        echo(prompt, menu.choices[index].label())
         ui.quit()
       } else {
-        echo(question, menu.typed)
+        echo(prompt, menu.typed)
         ui.print(reminder(choices))
         menu.clear_answer()
       }
@@ -49,17 +49,13 @@ pub fn choose(question: Str, choices: [Choice]) -> Text? {
   answer
 }
 
-// Returns the line that was typed, or none if there's no answer. The lead-in is printed, so that a
-// small terminal has all of it in its scrollback.
-pub fn ask(lead_in: [Str], question: Str, type_ahead: TypeAhead) -> Text? {
-  print_lines(lead_in)
-  if type_ahead is :dropped { drop_typed_keys() }
-
+// Returns the line that was typed, trimmed, or none if there's no answer.
+pub fn ask_for_text(prompt: Str) -> Text? {
   var typed = "", answer: Text? = none
   run(drops_stray_enter: true, (edit provider) => with ui.View = edit provider {
-    if answer_field(question, edit typed) {
-      answer = typed
-      echo(question, typed)
+    if answer_field(prompt, edit typed) {
+      answer = typed.trim()
+      echo(prompt, typed)
       ui.quit()
     }
   })
@@ -67,8 +63,16 @@ pub fn ask(lead_in: [Str], question: Str, type_ahead: TypeAhead) -> Text? {
   answer
 }
 
+// The danger is printed, so that a small terminal has all of it in its scrollback. Keys are dropped
+// before the prompt and not after it, so that an answer to it isn't lost.
+pub fn warn(danger: Str, prompt: Str) -> Text? {
+  print_lines(danger.lines())
+  drop_typed_keys()
+  ask_for_text(prompt)
+}
+
 fn print_lines(lines: [Str]) {
-  prompt(screen => with ScreenIo = screen {
+  with_screen(screen => with ScreenIo = screen {
     for line in lines {
       styled = tui.format_runs([Run { text: line, style: bold }], ScreenIo.palette())
       _ = ScreenIo.draw("{styled}\n")
@@ -76,18 +80,21 @@ fn print_lines(lines: [Str]) {
   })
 }
 
-// Reads until no more keys come. Standard input has to be a terminal.
+// Reads until no more keys come.
 pub fn drop_typed_keys() {
-  loop {
-    if has_keys(read_within(10ms)) { continue }
+  while read_waiting_keys() {}
+}
 
-    // Only a raw terminal hands over an unfinished line. It would also garble what a logger prints
-    // meanwhile, so this read doesn't wait.
-    previous = set_input_mode(:raw)
-    unfinished = read_within(0s)
-    _ = set_input_mode(previous)
-    if not has_keys(unfinished) { return }
-  }
+// Returns whether there were any, or fails if the terminal can't be read.
+fn read_waiting_keys() -> Bool {
+  if has_keys(read_within(10ms)) { return true }
+
+  // Only a raw terminal hands over an unfinished line. It would also garble what a logger prints
+  // meanwhile, so this read doesn't wait.
+  previous = set_input_mode(:raw)
+  unfinished = read_within(0s)
+  _ = set_input_mode(previous)
+  has_keys(unfinished)
 }
 
 // Under a time limit, a read that started late would give up without looking for keys.
@@ -142,21 +149,21 @@ fn draw_choices(menu: Menu) {
 }
 
 // Returns true at Enter, and ends the question at a key that cancels it.
-fn answer_field(question: Str, edit typed: Text) -> Bool {
+fn answer_field(prompt: Str, edit typed: Text) -> Bool {
   ui.intercept_keys(event => {
     if not is_cancel(event) { return false }
-    echo(question, "")
+    echo(prompt, "")
     ui.quit()
     true
   })
 
   var is_entered = false
   ui.with_size(height: :fit, (columns, _) => {
-    // On a narrow terminal, the question would leave no room beside it.
-    is_beside = tui.display_width(question) + 10 <= columns
-    if not is_beside { ui.text(question, bold) }
+    // On a narrow terminal, the prompt would leave no room beside it.
+    is_beside = tui.display_width(prompt) + 10 <= columns
+    if not is_beside { ui.text(prompt, bold) }
     ui.row(gap: 1, () => {
-      if is_beside { ui.label(question, bold) }
+      if is_beside { ui.label(prompt, bold) }
       is_entered = ui.text_input("answer", edit typed, max_rows: Size.largest())
     })
   })
@@ -164,9 +171,9 @@ fn answer_field(question: Str, edit typed: Text) -> Bool {
   is_entered
 }
 
-// Leaves the question and its answer on the screen.
-fn echo(question: Str, answer: Str) {
-  ui.print_runs([Run { text: "{question} ", style: bold }, Run { text: answer }])
+// Leaves the prompt and its answer on the screen.
+fn echo(prompt: Str, answer: Str) {
+  ui.print_runs([Run { text: "{prompt} ", style: bold }, Run { text: answer }])
 }
 
 fn run(drops_stray_enter: Bool, view: fn(edit ui.ViewProvider)) {
@@ -178,30 +185,19 @@ fn run(drops_stray_enter: Bool, view: fn(edit ui.ViewProvider)) {
   }
 
   var is_interrupted = false
-  prompt(screen => with ScreenIo = screen {
+  with_screen(screen => with ScreenIo = screen {
     is_interrupted = ui.run_without_undo(options, view) is :interrupted
   })
 
-  // The view can't tell a read that failed from the end of the input, so this reads again to see.
-  if is_interrupted { drop_typed_keys() }
+  if is_interrupted { fail_if_unreadable() }
 }
 
-fn prompt(ask: fn(terminal.PromptIo)) {
-  // Once a pipe or a file has ended, terminal.prompt would read the keyboard in its place.
-  if not Terminal.is_terminal(:input) { fail terminal.NoTerminal {} }
+// A view ends in the same way at a read that failed as at the end of the input. Only another read
+// can tell them apart.
+fn fail_if_unreadable() { _ = read_waiting_keys() }
 
-  // A logger's lines could come at any moment, and would garble what's drawn.
-  if may_have_logger() { fail terminal.NoTerminal {} }
-
+fn with_screen(draw: fn(terminal.PromptIo)) {
   // Once the program is stopped, a Ctrl-C inside terminal.prompt would kill it.
-  if not stop.has_come() { stop.around_prompt(() => terminal.prompt(ask)) }
+  if not stop.has_come() { stop.around_prompt(() => terminal.prompt(draw)) }
   if stop.has_come() { fail Interrupted {} }
-}
-
-// Whether standard output goes to another program. If that can't be told, it might.
-fn may_have_logger() -> Bool {
-  if Terminal.is_terminal(:output) { return false }
-
-  details = io.stat("/dev/stdout") catch _ { return true }
-  details?.kind is not some(:file | :char_device)
 }

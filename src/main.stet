@@ -8,10 +8,11 @@ import terminal
 import ./board { Board, SimulatedBoard }
 import ./datasheet { Delays, built_in }
 import ./datasheet_file
+import ./input { Input, InputStatus }
 import ./operator { Person }
 import ./output
 import ./panel { Step }
-import ./questions { InputHistory, InputLog }
+import ./questions
 import ./recording
 import ./recovery { Operator }
 import ./replay
@@ -69,19 +70,19 @@ fn run_session(faults: List<Step>, delays: Delays) -> u8 {
   // Power is only cut if the latest question was the warning, and its answer was y or yes.
   claim before SimulatedBoard.cut_power {
     last questions.ask(question) returned some(answer)
-      and question == "{operator.warning} [y/N]"
+      and question == :warning(operator.warning, "{operator.force_prompt} [y/N]")
       and questions.spells_yes(answer)
   }
 
   // A plain print would keep a signal from being acted on while nobody takes the output.
   claim never uses Console.print except [output.print, io.write_stdout, terminal.prompt, ScreenIo]
 
-  var sequencer = Sequencer(delays), input = InputLog()
-  is_ok = with InputHistory = edit input, Board = SimulatedBoard(faults), Operator = Person {} {
+  var sequencer = Sequencer(delays), input_status = InputStatus()
+  is_ok = with Input = edit input_status, Board = SimulatedBoard(faults), Operator = Person {} {
     session.run(edit sequencer)
   }
 
-  if not is_ok or input.has_errors { return 1 }
+  if not is_ok or input_status.has_error { return 1 }
   exit_code_for(sequencer.timeline, sequencer.has_cleared_late_step)
 }
 

@@ -8,8 +8,9 @@ import ./recovery { Operator, Stall }
 pub const warning = """
   WARNING: a forced power-off drops every line at once.
   It skips the ordered teardown and its delays, and may damage the panel.
-  Force the power off?
   """
+
+pub const force_prompt = "Force the power off?"
 
 pub data Person {}
 
@@ -31,6 +32,6 @@ pub Person is Operator {
   fn confirm_force_off(self) -> Operator.confirm_force_off {
     claim (result == :yes) == questions.confirm returned true
 
-    if questions.confirm(warning) { :yes } else { :no }
+    if questions.confirm(warning, force_prompt) { :yes } else { :no }
   }
 }

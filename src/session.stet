@@ -103,7 +103,7 @@ fn save(sequencer: Sequencer) -> Bool {
   claim before io.save_new(_, contents) { contents == recording.encode(sequencer.timeline).bytes }
   claim result == io.save_new returned _
 
-  name = questions.ask("Name for the new file, in this folder:") else {
+  name = questions.ask_for_text("Name for the new file, in this folder:") else {
     output.print("Nothing was saved.")
     return false
   }
