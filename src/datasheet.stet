@@ -37,8 +37,6 @@ fn Datasheet.timing(self, step: Step) -> Timing {
 // With no datasheet, these are the built-in delays.
 pub data Delays { datasheet: Datasheet? }
 
-pub const built_in = Delays { datasheet: none }
-
 table built_in_minimum(step: Step) -> Duration {
   :logic_on      => 500ms
   :analog_on     => 10ms

@@ -6,8 +6,9 @@ import io
 import screen_io { ScreenIo }
 import terminal
 import ./board { Board, SimulatedBoard }
-import ./datasheet { Delays, built_in }
+import ./datasheet { Datasheet, Delays }
 import ./datasheet_file
+import ./exit_code
 import ./input { Input, InputStatus }
 import ./operator { Person }
 import ./output
@@ -53,15 +54,6 @@ claim never uses Sequencer.clear except [session.clear]
 // No file is ever replaced or removed.
 claim never uses files except [io.read, io.stat, io.save_new]
 
-// Lost output outranks a late step, but the runtime only gives its 101 in place of a 0.
-fn exit_code_for(timeline: Timeline, has_cleared_late_step: Bool = false) -> u8 {
-  claim (result != 0)
-    == (has_cleared_late_step or any index in 0..timeline.entries.size { timeline.is_late(index) })
-
-  if not (has_cleared_late_step or timeline.has_late_step()) { return 0 }
-  if Stdout.flush() is :failed(reason) and reason != :busy { 101 } else { 1 }
-}
-
 fn run_session(faults: List<Step>, delays: Delays) -> u8 {
   // One timeline covers the whole session, and goes by these delays.
   claim Sequencer.new.calls.size == 1
@@ -78,26 +70,26 @@ fn run_session(faults: List<Step>, delays: Delays) -> u8 {
   claim never uses Console.print except [output.print, io.write_stdout, terminal.prompt, ScreenIo]
 
   var sequencer = Sequencer(delays), input_status = InputStatus()
-  is_ok = with Input = edit input_status, Board = SimulatedBoard(faults), Operator = Person {} {
+  last_save = with Input = edit input_status, Board = SimulatedBoard(faults), Operator = Person {} {
     session.run(edit sequencer)
   }
 
-  if not is_ok or input_status.has_error { return 1 }
-  exit_code_for(sequencer.timeline, sequencer.has_cleared_late_step)
+  exit_code.of_session(sequencer, last_save, input_status)
 }
 
-fn load_timeline(path: Path, given: Delays) -> Timeline {
-  claim if succeeds and given.datasheet is not none { identical(result.delays, given) }
+// A datasheet that's given takes the place of the delays that the timeline was saved with.
+fn load_timeline(path: Path, given: Datasheet?) -> Timeline {
+  claim if succeeds and given is not none { identical(result.delays.datasheet, given) }
 
   contents = io.read(path)
-  if given.datasheet is none {
+  if given is none {
     recording.decode(contents)
   } else {
-    recording.decode_by(contents, given)
+    recording.decode_by(contents, Delays { datasheet: given })
   }
 }
 
-fn replay_file(path: Path, given: Delays) -> u8 {
+fn replay_file(path: Path, given: Datasheet?) -> u8 {
   timeline = load_timeline(path, given) catch e {
     if e is recording.TooSoon(too_soon) {
       for early in too_soon.attempts { io.print_error(early.describe()) }
@@ -109,29 +101,36 @@ fn replay_file(path: Path, given: Delays) -> u8 {
 
   timeline.delays.announce()
   replay.play(timeline)
-  exit_code_for(timeline)
+  exit_code.of_replay(timeline)
 }
 
-fn read_delays(datasheet: cli.File?) -> Delays {
-  claim if succeeds and datasheet is not none {
-    last datasheet_file.parse returned sheet and identical(result.datasheet, sheet)
+// Returns none if no file is named.
+fn read_datasheet(file: cli.File?) -> Datasheet? {
+  claim if succeeds and file is not none {
+    last datasheet_file.parse returned sheet and identical(result, sheet)
   }
 
-  file = datasheet else return built_in
-  Delays { datasheet: datasheet_file.parse(io.read(file.path())) }
+  datasheet_file.parse(io.read((try file).path()))
 }
 
 fn main() -> u8 {
   // Nothing is run or played until any datasheet has been accepted, and then it goes by that.
-  claim before run_session(_, used) { last read_delays returned given and identical(used, given) }
-  claim before replay_file(_, used) { last read_delays returned given and identical(used, given) }
+  claim before run_session(_, used) {
+    last read_datasheet returned given and identical(used.datasheet, given)
+  }
+
+  claim before replay_file(_, used) {
+    last read_datasheet returned given and identical(used, given)
+  }
 
   options = cli.read<Options>("panel") catch e { return cli.report(e) }
-  delays = read_delays(options.panel) catch e {
+  given = read_datasheet(options.panel) catch e {
     return io.report(2, "can't use the datasheet: {e}")
   }
 
-  if options.replay is some(file) { return replay_file(file.path(), delays) }
+  if options.replay is some(file) { return replay_file(file.path(), given) }
+
+  delays = Delays { datasheet: given }
 
   // A signal cancels the session, which then powers the panel down before the program ends.
   limit = stop.time_limit_for(options.faults, delays)

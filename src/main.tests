@@ -6,6 +6,7 @@ import system { FakeDisk, FakeEnv, FakeStdin, FakeStdout, FsError }
 import tasks
 import unix { FakeStderr, FakeTerminal }
 import server/scenarios
+import ./samples { built_in }
 import ./scenes/inputs { Question }
 import ./scenes/rows { events_in, power_down, power_up }
 

@@ -1,6 +1,5 @@
-import ./datasheet { built_in }
 import ./panel { State }
-import ./samples { Numbers, acme, delays_of }
+import ./samples { Numbers, acme, built_in, delays_of }
 
 fn file_with(events: [Str]) -> Text { `{"events":[` + events.join(",") + "]}\n" }
 

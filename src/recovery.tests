@@ -2,8 +2,7 @@ import sim
 import system { FakeStdout }
 import tasks
 import ./board { SimulatedBoard }
-import ./datasheet { built_in }
-import ./samples { Numbers, delays_of }
+import ./samples { Numbers, built_in, delays_of }
 import ./timeline { Event }
 
 // Gives no answer, unless a test has set one.

@@ -1,6 +1,6 @@
 import sim
 import system { FakeStdout }
-import ./datasheet { built_in }
+import ./samples { built_in }
 
 with Stdout = FakeStdout.new()
 

@@ -3,6 +3,8 @@ import ./datasheet { Datasheet, Delays, Timing, may_have_maximum }
 import ./millis { Millis }
 import ./panel { Step }
 
+pub const built_in = Delays { datasheet: none }
+
 pub const acme_lines: List<Text> = [
   "# rev B",
   "name ACME 7",

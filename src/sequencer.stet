@@ -11,7 +11,7 @@ import ./timeline { Event, Timeline }
 pub unique type Sequencer {
   started: MonotonicTime,
   pub readonly timeline: Timeline,
-  pub readonly has_cleared_late_step: Bool = false,
+  has_cleared_late_step: Bool = false,
 }
   claim every method { identical(@timeline.delays, old @timeline.delays) }
 
@@ -37,6 +37,15 @@ pub fn Sequencer.new(take delays: Delays) -> Sequencer {
 }
 
 pub fn Sequencer.lines(self) -> Lines { @timeline.lines() }
+
+// Whether any step of the session was late, even one whose row has been cleared.
+pub fn Sequencer.has_had_late_step(self) -> Bool {
+  claim result
+    == (@has_cleared_late_step
+      or any index in 0..@timeline.entries.size { @timeline.is_late(index) })
+
+  @has_cleared_late_step or @timeline.has_late_step()
+}
 
 // Returns when the step's delay has passed, or sooner if the program is stopped.
 pub fn Sequencer.sleep_until_due(self, step: Step) {
@@ -127,7 +136,7 @@ pub fn Sequencer.clear(edit self) {
     == (old @has_cleared_late_step
       or any index in 0..(old @timeline).entries.size { (old @timeline).is_late(index) })
 
-  if @timeline.has_late_step() { @has_cleared_late_step = true }
+  @has_cleared_late_step = @has_had_late_step()
   @started += @timeline.latest().at
   @timeline.clear()
 }

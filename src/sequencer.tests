@@ -1,7 +1,7 @@
 import sim
 import system { FakeStdout }
 import ./board { SimulatedBoard }
-import ./datasheet { built_in }
+import ./samples { built_in }
 
 with Stdout = FakeStdout.new()
 

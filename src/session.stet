@@ -128,8 +128,11 @@ fn clear(edit sequencer: Sequencer) {
   output.print("Cleared {dropped.with_noun("event", "events")}.")
 }
 
-// Returns false if the operator's last try at saving didn't save anything.
-pub fn run(edit sequencer: Sequencer) -> Bool {
+// How the operator's latest try at saving went. It has failed if it saved nothing, for any reason.
+pub type LastSave = not_tried | saved | failed
+
+// Shows the main menu until the operator leaves.
+pub fn run(edit sequencer: Sequencer) -> LastSave {
   proved require sequencer.lines() == State.off.lines()
   claim sequencer.lines() == State.off.lines()
 
@@ -140,7 +143,7 @@ pub fn run(edit sequencer: Sequencer) -> Bool {
   }
 
   sequencer.timeline.delays.announce()
-  var state = State.off, is_save_failed = false
+  var state = State.off, last_save = LastSave.not_tried
   loop {
     // The menu is only ever shown with the panel at rest in one of its states.
     invariant sequencer.lines() == state.lines()
@@ -150,13 +153,13 @@ pub fn run(edit sequencer: Sequencer) -> Bool {
       :standby => state = move_to(edit sequencer, state, :standby)
       :off => state = move_to(edit sequencer, state, :off)
       :replay => replay.play(sequencer.timeline)
-      :save => is_save_failed = not save(sequencer)
+      :save => last_save = if save(sequencer) { :saved } else { :failed }
       :clear => clear(edit sequencer)
       :quit => {
         if state != :off { state = move_to(edit sequencer, state, :off) }
 
         // If the operator rolled that back, the panel still has power, so the session goes on.
-        if state == :off { return not is_save_failed }
+        if state == :off { return last_save }
       }
     }
   }

@@ -1,6 +1,5 @@
 // Whole sessions are stopped in scenes/stops.tests, and by the scripts in test/.
-import ./datasheet { built_in }
-import ./samples { acme }
+import ./samples { acme, built_in }
 
 expect time_limit_for([], built_in) == 5s + 185ms + 4 * spare_per_attempt
 

@@ -1,5 +1,4 @@
-import ./datasheet { built_in }
-import ./samples { acme }
+import ./samples { acme, built_in }
 
 fn in_standby() -> Timeline {
   var timeline = Timeline(built_in)
