@@ -47,24 +47,46 @@ pub fn Sequencer.has_had_late_step(self) -> Bool {
   @has_cleared_late_step or @timeline.has_late_step()
 }
 
-// Returns when the step's delay has passed, or sooner if the program is stopped.
-pub fn Sequencer.sleep_until_due(self, step: Step) {
-  waited = Clock.monotonic() - @started - @timeline.latest().at
-  _ = tasks.sleep(max(@timeline.delays.minimum(step) - waited, 0s))
+// Reads the clock, as a time into the timeline.
+fn Sequencer.now(self) -> Duration {
+  claim last Clock.monotonic returned reading and result == reading - @started
+
+  Clock.monotonic() - @started
 }
 
-// Returns the time into the timeline, once at least `delay` has passed since the latest change.
-fn Sequencer.wait_out(self, delay: Duration) -> Duration {
-  claim result - @timeline.latest().at >= delay
-  claim last Clock.monotonic returned now and result == now - @started
+// The same, for a time that has to follow an earlier reading. The first try always does, so the
+// loop is only for the prover, which doesn't know that the clock never goes back.
+fn Sequencer.now_after(self, earlier: Duration) -> Duration {
+  claim result >= earlier
+  claim last Clock.monotonic returned reading and result == reading - @started
 
   loop {
-    elapsed = Clock.monotonic() - @started
-    waited = elapsed - @timeline.latest().at
-    if waited >= delay { return elapsed }
+    now = @now()
+    if now >= earlier { return now }
+  }
+}
 
-    // The delays still have to be kept while the program is being stopped.
-    ending = tasks.uncanceled(forever, () => tasks.sleep(delay - waited))
+// How much of the step's delay is still to pass at this time.
+fn Sequencer.delay_left(self, step: Step, now: Duration) -> Duration {
+  max(@timeline.delays.minimum(step) - (now - @timeline.latest().at), 0s)
+}
+
+// Returns when the step's delay has passed, or sooner if the program is stopped.
+pub fn Sequencer.wait_unless_stopped(self, step: Step) {
+  _ = tasks.sleep(@delay_left(step, @now()))
+}
+
+// Returns the time, once the step's delay has passed. Even a stop's power-down has to keep it.
+fn Sequencer.wait_even_if_stopped(self, step: Step) -> Duration {
+  claim result - @timeline.latest().at >= @timeline.delays.minimum(step)
+  claim last Clock.monotonic returned reading and result == reading - @started
+
+  loop {
+    now = @now()
+    left = @delay_left(step, now)
+    if left == 0s { return now }
+
+    ending = tasks.uncanceled(forever, () => tasks.sleep(left))
     if ending is not :woke { panic("nothing can interrupt an uncanceled sleep") }
   }
 }
@@ -99,12 +121,11 @@ pub fn Sequencer.attempt(edit self, step: Step) -> Bool {
   claim after Board.drive returned _ { Clock.monotonic called }
   claim last Clock.monotonic returned now and @timeline.latest().at == now - old @started
 
-  delay = @timeline.delays.minimum(step)
-  _ = @wait_out(delay)
+  sent_at = @wait_even_if_stopped(step)
   is_done = Board.drive(step) is :done
 
   // The next delay has to count from when the board finished, so the clock is read again.
-  @record(@wait_out(delay), if is_done { :done(step) } else { :failed(step) })
+  @record(@now_after(sent_at), if is_done { :done(step) } else { :failed(step) })
   is_done
 }
 
@@ -120,7 +141,7 @@ pub fn Sequencer.force_off(edit self) {
   claim last Clock.monotonic returned now and @timeline.latest().at == now - old @started
 
   Board.cut_power()
-  @record(@wait_out(0s), :forced_off)
+  @record(@now_after(@timeline.latest().at), :forced_off)
 }
 
 // Drops the timeline so far. The next delay still counts from the latest change.

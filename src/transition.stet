@@ -92,7 +92,7 @@ pub fn Transition.advance(edit self, edit sequencer: Sequencer) -> Step? {
 
     // A stop that comes during the delay calls the step off, so nothing may wait after this check.
     next = sequencer.lines().next_step(@goal())
-    if next is some(step) { sequencer.sleep_until_due(step) }
+    if next is some(step) { sequencer.wait_unless_stopped(step) }
     if sees_stop() { break }
 
     step = try next
