@@ -1,17 +1,7 @@
 #!/bin/sh
-# Runs the built program, $PROGRAM, by a datasheet on the real clock. It starts in an empty folder.
+# Runs the built program, $PROGRAM, by a datasheet on the real clock.
 set -e
-
-rows() { grep -F ' +' "$1"; }
-
-# Runs the command, and checks its exit code.
-exits_with() {
-  expected=$1
-  shift
-  code=0
-  "$@" || code=$?
-  [ "$code" = "$expected" ]
-}
+. "$(dirname "$0")/helpers.sh"
 
 # The maximums are far off, so that a busy machine makes no step late.
 cat > sheet <<END
@@ -29,10 +19,7 @@ END
 # No gap is shorter than its minimum.
 printf 'on\nquit\n' | "$PROGRAM" --panel sheet > live
 [ "$(head -n 1 live)" = 'Datasheet: ACME 7' ]
-rows live | awk '
-  BEGIN { split("200 0.5 40 250 0 15 60 25", delay) }
-  $2 + 0 < delay[NR] + 0 { print "too soon: " $0; is_bad = 1 }
-  END { exit is_bad || NR != 8 }'
+keeps_delays live '200 0.5 40 250 0 15 60 25'
 
 # A late step is marked, and replays the same once the datasheet's file is gone.
 sed 's/^logic-off.*/logic-off 250 400/' sheet > tight
@@ -61,18 +48,7 @@ rows replayed | diff expected_rows -
 
 # A stop waits out a power-down of more than 5 s, and then ends the program by its signal.
 sed 's/^analog-off.*/analog-off 2700/' sheet > slow
-mkfifo answers
-: > stopped
-"$PROGRAM" --panel slow --fail analog-off < answers > stopped &
-program=$!
-exec 3> answers
-echo on >&3
-tries=0
-until grep -q 'Panel: on' stopped; do
-  tries=$((tries + 1))
-  [ "$tries" -lt 300 ]
-  sleep 0.1
-done
+start_with_panel_on --panel slow --fail analog-off
 kill -TERM "$program"
 exits_with 143 wait "$program"
 rows stopped | awk '/analog rail off/ && $2 + 0 >= 2700 { waits++ } END { exit waits != 2 }'
