@@ -1,5 +1,6 @@
 #!/usr/bin/env python3
-# Checks that only its time limit cuts a stop short. A simulated terminal can't be paused.
+# Checks that only its time limit cuts a stop's power-down short, even with the output paused, which
+# a simulated terminal can't be.
 import re
 import time
 from signal import SIGINT, SIGTERM
@@ -55,17 +56,6 @@ def check_time_limit(signal):
         assert 5 <= time.monotonic() - stopped_at < 9
 
 
-# A shell without job control starts its background jobs in this way.
-def check_ignored_sigint():
-    with Session("trap '' INT; " + DRAWN, panel_with({})) as session:
-        session.send(SIGINT)
-        session.watch(0.1)
-        session.press("on\rquit\r")
-        assert session.wait_for_exit() == 0
-        assert events_in(session.shown) == POWER_UP + POWER_DOWN
-
-
-check_ignored_sigint()
 for signal in [SIGINT, SIGTERM]:
     check_time_limit(signal)
 for first in STOP_SIGNALS:

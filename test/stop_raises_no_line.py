@@ -1,5 +1,6 @@
 #!/usr/bin/env python3
-# Stops the built program while it's paused or suspended, which a simulated machine can't do.
+# Checks that only steps down follow a stop, even one that came while the built program was paused
+# or suspended, which a simulated one can't be.
 from signal import SIGCONT, SIGINT, SIGSTOP
 
 from pseudo_terminal import CTRL_C, CTRL_Q, CTRL_S, CTRL_Z, DRAWN, POWER_DOWN, POWER_UP
